@@ -1,0 +1,40 @@
+import decimal
+
+fn known(text: Str) -> Int { ordinal(text) else panic("{text} is a number") }
+
+test "numbers are in order" {
+  rising = [
+    "-9.9999999999999999e50", "-10", "-9.99", "-1e-50", "0", "1e-50", "0.3", "0.30000000000000004",
+    "2", "9.9999999999999999", "10", "99999999999999998", "99999999999999999", "1e17",
+    "9.9999999999999999e50",
+  ]
+  for i in 1..rising.size { expect known(rising[i - 1]) < known(rising[i]) }
+}
+
+test "spelling doesn't matter" {
+  expect known(each("2.50", "+2.5", "002.5", "25e-1", ".25E1", "2.5000000000000000000000"))
+    == known("2.5")
+  expect known(each("-0", "0.000", "0e999")) == 0
+}
+
+test "nothing is rounded or guessed" {
+  expect ordinal(each("", " 1", "1,5", "-", ".", "NaN", "inf", "1 m", "0x10")) is none
+  expect ordinal(each("100000000000000001", "1e51", "9e-51", "1e99999999999999999999")) is none
+}
+
+type Digits = Int where -100_000_000_000_000_000 < it < 100_000_000_000_000_000
+type Places = Int where 0 <= it <= 18
+
+test "ordinals compare as exact decimals do" (
+  a: Digits,
+  a_places: Places,
+  b: Digits,
+  b_places: Places,
+) {
+  (first, second) = (decimal.text(a, a_places), decimal.text(b, b_places))
+  exact_first = decimal.Unbounded.read(first) else panic("it's a number")
+  exact_second = decimal.Unbounded.read(second) else panic("it's a number")
+  order = exact_first.compare(exact_second)
+  expect (known(first) < known(second)) == (order < 0)
+  expect (known(first) == known(second)) == (order == 0)
+}
