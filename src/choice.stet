@@ -1,0 +1,25 @@
+// A row that could be in the answer: a row of one table, or a joined pair of rows.
+import bytes { Bytes }
+import ./dominance { dominates, is_no_worse }
+
+// Choices sort in the order that their rows were loaded.
+pub data Choice {
+  origin: (Int, Int),  // The row's number in each table, from 1. Without a join, the second is 0.
+  costs: List<Int>,
+  cells: List<Text>,
+}
+
+pub Choice is Ordered
+pub Choice is Bytes
+
+// A number of rows to hold in memory.
+pub type Capacity = Int where it >= 1
+
+pub spec fn is_unbeaten(row: Choice, rows: [Choice]) -> Bool {
+  every other in rows { not dominates(other.costs, row.costs) }
+}
+
+// One of the rows is as good as this one on every measure, and so beats whatever this one does.
+pub spec fn is_covered(row: Choice, rows: [Choice]) -> Bool {
+  any other in rows { is_no_worse(other.costs, row.costs) }
+}
