@@ -1,0 +1,103 @@
+// Files of rows, for tables, spills and sorted runs alike.
+//
+// A file is a series of blocks, each a size, a checksum and some encoded rows. Every checksum
+// continues the one before it, so the last one vouches for the whole file. A file is only ever
+// added to, and whoever keeps it also keeps its Extent. Anything past that is left from unfinished
+// work.
+import bytes { Anywhere, Bytes }
+import crc
+import file_changes
+import io
+
+const header_bytes = 16
+const block_bytes = 1 << 16  // A block ends with the first row that takes it past this size.
+
+pub data Extent { rows: Size = 0, bytes: Size = 0, checksum: u64 = 0 }
+
+pub data Damaged { file_name: Text }
+
+pub type RowFile<T> { file: io.File, pub readonly extent: Extent }
+
+pub fn open<T>(path: Path, extent: Extent) -> RowFile<T> {
+  RowFile<T> { file: io.open(path), extent }
+}
+
+pub fn RowFile.sync(self) { @file.sync() }
+
+// Careful: rows are passed on before the end has been checked, so trust none until this returns.
+pub fn RowFile.each<T: Bytes<Anywhere> + Owned, E>(self, visit: fn(take T) fails E) {
+  var reader = @reader()
+  while reader.next() is some(row) { visit(row) }
+}
+
+pub fn RowFile.reader(self) -> Reader<T> { Reader<T> { file: @file, extent: @extent } }
+
+pub type Reader<T> {
+  file: read io.File,
+  extent: Extent,
+  done: Extent = Extent {},
+  block: List<u8> = [],
+  at: Int = 0,
+}
+
+pub fn Reader.next<T: Bytes<Anywhere> + Owned>(edit self) -> T? {
+  if @at == @block.size {
+    if @done == @extent { return none }
+    @read_block()
+  }
+
+  row = bytes.try_decode_at<T>(@block, edit @at) else fail Damaged { file_name: @file.name }
+  @done.rows += 1
+  row
+}
+
+fn Reader.read_block(edit self) {
+  damaged = Damaged { file_name: @file.name }
+  header = @file.read_exact(@done.bytes, header_bytes) else fail damaged
+  size = Size.of(header.load_le64(0)) else fail damaged
+  if size > @extent.bytes - @done.bytes - header_bytes { fail damaged }
+
+  block = @file.read_exact(@done.bytes + header_bytes, size) else fail damaged
+  checksum = crc.crc64(@done.checksum, block)
+  if checksum != header.load_le64(8) { fail damaged }
+
+  (@block, @at) = (block, 0)
+  @done.bytes += header_bytes + size
+  @done.checksum = checksum
+}
+
+pub type Writer<T> { file: io.File, extent: Extent, block: List<u8> = [] }
+
+// Continues a file from the end of its extent. With an empty extent, this starts a new file.
+pub fn extend<T>(path: Path, extent: Extent) -> Writer<T> {
+  file = io.open_to_write(path, durable: false)
+  if file.size() < extent.bytes { fail Damaged { file_name: file.name } }
+  file.resize(extent.bytes)
+  Writer<T> { file, extent }
+}
+
+// Starts a file with no name, which is gone once it's dropped or the program ends.
+pub fn scratch<T>(folder: Path) -> Writer<T> {
+  Writer<T> { file: file_changes.create_unnamed(folder), extent: Extent {} }
+}
+
+pub fn Writer.add<T: Bytes<Anywhere>>(edit self, row: T) {
+  bytes.encode_to(row, edit @block)
+  @extent.rows += 1
+  if @block.size >= block_bytes { @write_block() }
+}
+
+// The rows can then be read, but they don't survive a power cut until the file is synced.
+pub fn Writer.finish(take self) -> RowFile<T> {
+  if not @block.is_empty() { @write_block() }
+  RowFile<T> { file: take @file, extent: @extent }
+}
+
+fn Writer.write_block(edit self) {
+  checksum = crc.crc64(@extent.checksum, @block)
+  framed = concat([u64(@block.size).le_bytes(), checksum.le_bytes(), @block])
+  @file.write_at(@extent.bytes, framed)
+  @extent.bytes += framed.size
+  @extent.checksum = checksum
+  @block.clear()
+}

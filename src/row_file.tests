@@ -1,0 +1,50 @@
+import system { FakeDisk }
+
+with Fs, Disk, FileInfo, FileControl = FakeDisk.new()
+
+fn add_all(extent: Extent, rows: [Text]) -> Extent {
+  var writer = extend<Text>("rows", extent)
+  for row in rows { writer.add(row) }
+  writer.finish().extent
+}
+
+fn read_all(extent: Extent) -> List<Text> {
+  var rows = List<Text>()
+  open<Text>("rows", extent).each(row => rows.push(row))
+  rows
+}
+
+test "rows read back, and unfinished work is ignored and then replaced" (
+  first: List<Text>,
+  abandoned: List<Text>,
+  second: List<Text>,
+) {
+  extent = add_all(Extent {}, first)
+  _ = add_all(extent, abandoned)
+  expect read_all(extent) == first
+  expect read_all(add_all(extent, second)) == first + second
+}
+
+test "rows read back across blocks, and a row may be larger than a block" {
+  rows = List.filled_by(9, i => "{i}".repeat(i * 10_000))
+  expect read_all(add_all(Extent {}, rows)) == rows
+}
+
+test "any changed byte or cut is noticed" {
+  extent = add_all(add_all(Extent {}, ["ab"]), ["cd"])
+  at = each(0..extent.bytes)
+  if each(true, false) { Fs.files["rows"][at] ^= 1 } else { Fs.files["rows"].truncate(at) }
+  expect read_all(extent) fails Damaged { .. }
+}
+
+test "a sound file with other rows is noticed" {
+  extent = add_all(Extent {}, ["ab"])
+  _ = add_all(Extent {}, ["cd"])
+  expect read_all(extent) fails Damaged { .. }
+}
+
+test "a file that was cut isn't added to" {
+  extent = add_all(Extent {}, ["ab"])
+  Fs.files["rows"].truncate(3)
+  expect add_all(extent, ["cd"]) fails Damaged { .. }
+}
