@@ -1,0 +1,97 @@
+// The tables in a database's folder.
+//
+// Each table's rows are in a numbered file, and the catalog says which file and how much of it. A
+// change writes and syncs its rows first, and takes effect when the catalog is replaced. Changes
+// take turns by a lock on the folder. Readers need none, since committed rows are never overwritten
+// and a file's number is never used twice.
+import bytes { Bytes }
+import file_trees
+import io
+import ./record_file
+import ./row_file { Extent }
+import ./schema { Column, Refused }
+
+pub data Table { name: Text, columns: List<Column>, file_number: Int, extent: Extent }
+
+// Cells are kept as they were written, and a blank one is unknown.
+pub data Row { cells: List<Text> }
+
+pub Row is Bytes
+
+data Catalog { tables: List<Table> = [], next_file_number: Int = 1 }
+
+Catalog is Bytes
+
+fn Catalog.position(self, name: Str) -> Int {
+  @tables.find_where(each => each.name == name)
+    else fail Refused { message: "there's no table called {name}" }
+}
+
+fn Catalog.take_file_number(edit self) -> Int {
+  @next_file_number += 1
+  @next_file_number - 1
+}
+
+fn file_name(file_number: Int) -> Text { "{file_number}.rows" }
+
+fn rows_path(folder: Path, file_number: Int) -> Path { "{folder}/{file_name(file_number)}" }
+
+fn no_database() -> Refused { Refused { message: "there's no database in that folder" } }
+
+fn read_catalog(folder: Path) -> Catalog {
+  record_file.load<Catalog>("{folder}/catalog") else fail no_database()
+}
+
+pub fn tables(folder: Path) -> List<Table> { read_catalog(folder).tables }
+
+// Makes the database too, if the folder is missing or empty.
+pub fn create_table(folder: Path, name: Str, columns: [Column]) {
+  schema.check_name(name)
+  io.make_folders(folder)
+  change(folder, may_be_new: true, (edit catalog) => {
+    if catalog.tables.any(each => each.name == name) {
+      fail Refused { message: "there's already a table called {name}" }
+    }
+
+    file_number = catalog.take_file_number()
+    rows = row_file.extend<Row>(rows_path(folder, file_number), Extent {}).finish()
+    rows.sync()
+    catalog.tables.push(Table { name, columns, file_number, extent: rows.extent })
+  })
+}
+
+pub fn drop_table(folder: Path, name: Str) {
+  change(folder, may_be_new: false, (edit catalog) => {
+    catalog.tables.remove(catalog.position(name))
+  })
+}
+
+// Every change to the tables goes through here.
+fn change<E>(folder: Path, may_be_new: Bool, apply: fn(edit Catalog) fails E) {
+  if not io.exists(folder) { fail no_database() }
+  _lock = io.lock("{folder}/")
+  var catalog = if may_be_new and is_unused(folder) { Catalog {} } else { read_catalog(folder) }
+  remove_unused_files(folder, catalog)  // The last change may have been interrupted.
+
+  apply(edit catalog)
+  io.sync(folder)  // A new file's name has to be durable before the catalog refers to it.
+  record_file.save("{folder}/catalog", catalog)
+  remove_unused_files(folder, catalog)
+}
+
+// The folder has nothing but what an interrupted first `create_table` may have left.
+fn is_unused(folder: Path) -> Bool {
+  io.list(folder).all(entry => {
+    file_trees.is_unfinished(entry.name) or (entry.name == file_name(1) and entry.stat.size == 0)
+  })
+}
+
+fn remove_unused_files(folder: Path, catalog: Catalog) {
+  for name in io.list_names(folder) {
+    file_number = name.strip_suffix(".rows")?.parse_digits(10) else continue
+    if not catalog.tables.any(each => each.file_number == file_number) {
+      io.sync(folder)  // Otherwise a power cut could bring back a catalog that needs the file.
+      io.remove("{folder}/{name}")
+    }
+  }
+}
