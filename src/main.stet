@@ -2,6 +2,7 @@
 import cli
 import io
 import system
+import ./csv_input
 import ./row_file { Damaged }
 import ./schema { Refused }
 import ./store
@@ -12,11 +13,16 @@ data Options { database: cli.File, command: Command }
 Options is cli.Cli { database as "DIR", command as "COMMAND" }
 
 type Command =
-  | create(name: Text, columns: Declarations)  // make a table, with columns such as fee:number
-  | drop(name: Text)                           // remove a table
-  | tables                                     // list the tables
+  | create(name: Text, columns: Declarations)    // make a table, with columns such as fee:number
+  | load(name: Text, csv: cli.FileOrDash, Load)  // add rows from a CSV file, or from - for stdin
+  | drop(name: Text)                             // remove a table
+  | tables                                       // list the tables
 
 type Declarations = List<Text> where it.size > 0
+
+data Load {
+  replace: Bool,  // discard the rows that the table has
+}
 
 table Exit       | code: u8 {
   done           | 0
@@ -27,11 +33,19 @@ table Exit       | code: u8 {
 fn run(database: Path, command: Command) -> Exit {
   match command {
     :create(name, columns) => store.create_table(database, name, schema.parse_columns(columns))
+    :load(name, csv, options) => load(database, name, csv.path(), options)
     :drop(name) => store.drop_table(database, name)
     :tables => list_tables(database)
   }
 
   :done
+}
+
+fn load(database: Path, name: Str, csv: Path?, options: Load) {
+  var input = io.reader_or_stdin(csv)
+  store.load(database, name, options.replace, (columns, edit writer) => {
+    csv_input.each_row(edit input, columns, row => writer.add(row))
+  })
 }
 
 fn list_tables(database: Path) {

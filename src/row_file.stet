@@ -66,14 +66,14 @@ fn Reader.read_block(edit self) {
   @done.checksum = checksum
 }
 
-pub type Writer<T> { file: io.File, extent: Extent, block: List<u8> = [] }
+pub type Writer<T> { file: io.File, start: Size = 0, extent: Extent, block: List<u8> = [] }
 
 // Continues a file from the end of its extent. With an empty extent, this starts a new file.
 pub fn extend<T>(path: Path, extent: Extent) -> Writer<T> {
   file = io.open_to_write(path, durable: false)
   if file.size() < extent.bytes { fail Damaged { file_name: file.name } }
   file.resize(extent.bytes)
-  Writer<T> { file, extent }
+  Writer<T> { file, start: extent.bytes, extent }
 }
 
 // Starts a file with no name, which is gone once it's dropped or the program ends.
@@ -92,6 +92,9 @@ pub fn Writer.finish(take self) -> RowFile<T> {
   if not @block.is_empty() { @write_block() }
   RowFile<T> { file: take @file, extent: @extent }
 }
+
+// Gives back the space that this writer has used.
+pub fn Writer.abandon(take self) { @file.resize(@start) }
 
 fn Writer.write_block(edit self) {
   checksum = crc.crc64(@extent.checksum, @block)

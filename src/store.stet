@@ -8,7 +8,7 @@ import bytes { Bytes }
 import file_trees
 import io
 import ./record_file
-import ./row_file { Extent }
+import ./row_file { Extent, Writer }
 import ./schema { Column, Refused }
 
 pub data Table { name: Text, columns: List<Column>, file_number: Int, extent: Extent }
@@ -63,6 +63,33 @@ pub fn create_table(folder: Path, name: Str, columns: [Column]) {
 pub fn drop_table(folder: Path, name: Str) {
   change(folder, may_be_new: false, (edit catalog) => {
     catalog.tables.remove(catalog.position(name))
+  })
+}
+
+// Adds the rows that `fill` writes, after the table's rows or in place of them.
+pub fn load<E>(
+  folder: Path,
+  name: Str,
+  replaces: Bool,
+  fill: fn([Column], edit Writer<Row>) fails E,
+) {
+  change(folder, may_be_new: false, (edit catalog) => {
+    position = catalog.position(name)
+    if replaces {
+      catalog.tables[position].file_number = catalog.take_file_number()
+      catalog.tables[position].extent = Extent {}
+    }
+
+    edit target = catalog.tables[position]
+    var writer = row_file.extend<Row>(rows_path(folder, target.file_number), target.extent)
+    fill(target.columns, edit writer) catch e {
+      writer.abandon()
+      fail e
+    }
+
+    rows = writer.finish()
+    rows.sync()
+    target.extent = rows.extent
   })
 }
 

@@ -8,6 +8,7 @@ import ./main
 fn with_table(scene: fn()) {
   scenarios.run(main.main, autostart: false, () => {
     expect output("db create harbors name:text fee:number") == ""
+    write_file("two.csv", "fee,name\n300,Grinda\n,Möja\n")
     scene()
   })
 }
@@ -54,17 +55,67 @@ test "a damaged catalog is reported, and not replaced" with scenarios {
   })
 }
 
+test "a load adds rows, or replaces them" with scenarios {
+  with_table(() => {
+    expect output("db load harbors two.csv") == ""
+    expect output("db load harbors -", "\u{feff}name,fee\r\n\"Utö,\nnorra\",1.5") == ""
+    expect output("db tables") == "harbors (3 rows) name:text fee:number\n"
+    expect output("db load harbors two.csv --replace") == ""
+    expect output("db tables") == "harbors (2 rows) name:text fee:number\n"
+    expect files_in("db") == ["2.rows", "catalog"]
+  })
+}
+
+const header_message = "the first line has to name the table's columns, in any order: name,fee"
+
+test "one bad line refuses the whole load" with scenarios {
+  (input, message) = each(
+    ("", header_message),
+    ("name\n", header_message),
+    ("name,name\n", header_message),
+    ("name,fee,depth\n", header_message),
+    ("name,fee\na,1\nb\n", "line 3: expected 2 cells, but found 1"),
+    (
+      "name,fee\na,1\nb,free\n",
+      "line 3: fee has to be a number of up to 17 digits, such as 2.5, not 'free'",
+    ),
+    ("name,fee\na,1\n\"b,2\n", "line 3: a quote isn't closed"),
+  )
+  with_table(() => {
+    expect output("db load harbors two.csv") == ""
+    expect run_command("db load harbors - {each("", "--replace")}", input: input)
+      == refusal(message)
+    expect output("db tables") == "harbors (2 rows) name:text fee:number\n"
+  })
+}
+
+test "a refused load gives back its space" with scenarios {
+  with_table(() => {
+    expect run_command(
+      "db load harbors -",
+      input: "name,fee\n{"x".repeat(70_000)},1\nbad",
+    ).exit_code == 1
+    expect read_file_bytes("db/1.rows")?.size == 0
+  })
+}
+
 table Change   | arguments: Str {
   create_first | "new create t a:text"
   create       | "db create t a:text"
+  add          | "db load harbors two.csv"
+  replace      | "db load harbors two.csv --replace"
   drop         | "db drop harbors"
 }
 
 const reads: List<Text> = ["db tables", "new tables"]
 
 test "whatever fails, a change is whole or absent" with scenarios {
+  set_time_limit(120s)
   change = each(Change.all)
-  with_table(() => check_all_or_nothing(change.arguments, reads: reads))
+  with_table(() => {
+    expect output("db load harbors -", "name,fee\nUtö,400\n") == ""
+    check_all_or_nothing(change.arguments, reads: reads)
+  })
 }
 
 test "two changes at once act as if one ran after the other" (first: Change, second: Change)
