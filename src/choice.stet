@@ -2,11 +2,12 @@
 import bytes { Bytes }
 import ./dominance { dominates, is_no_worse }
 
-// Choices sort in the order that their rows were loaded.
+// A choice has a row from the query's left table, its right table or both. Each pair below has 0 or
+// [] for a table that it has no row from. Choices sort in the order that their rows were loaded.
 pub data Choice {
-  origin: (Int, Int),  // The row's number in each table, from 1. Without a join, the second is 0.
-  costs: List<Int>,
-  cells: List<Text>,
+  origin: (Int, Int),  // Each row's number in its table, from 1.
+  costs: List<Int>,    // The left table's measures come first.
+  cells: (List<Text>, List<Text>),
 }
 
 pub Choice is Ordered

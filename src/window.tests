@@ -7,7 +7,7 @@ fn choices(points: [(Cost, Cost)]) -> List<Choice> {
   List.filled_by(points.size, i => Choice {
     origin: (i, 0),
     costs: [points[i].0, points[i].1],
-    cells: [],
+    cells: ([], []),
   })
 }
 
