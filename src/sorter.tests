@@ -1,0 +1,29 @@
+import io
+import system { FakeDisk }
+import ./choice { Capacity }
+
+with Fs, Disk, FileInfo, FileControl = FakeDisk.new()
+
+fn sorted_on_disk(numbers: [Int], capacity: Capacity) -> List<Int> {
+  io.make_folders("scratch")
+  var sorter = new<Int>("scratch", capacity), sorted = List<Int>()
+  for each in numbers {
+    sorter.add(each)
+    expect sorter.held.size <= capacity
+  }
+
+  sorter.drain(each => sorted.push(each))
+  expect io.list_names("scratch").is_empty()
+  sorted
+}
+
+type SmallCapacity = Int where 1 <= it <= 5
+
+test "it agrees with a sort in memory" (numbers: List<Int>, capacity: SmallCapacity) {
+  expect sorted_on_disk(numbers, capacity) == numbers.sorted()
+}
+
+test "runs are merged through several levels" {
+  numbers = List.filled_by(each(16, 17, 257, 300), i => i * 37 % 101)
+  expect sorted_on_disk(numbers, 1) == numbers.sorted()
+}
