@@ -1,10 +1,14 @@
 // The command line: it reads the arguments, calls the engine, and turns failures into exit codes.
 import cli
+import csv
 import io
 import system
+import ./choice { Capacity }
 import ./csv_input
+import ./engine
 import ./row_file { Damaged }
 import ./schema { Refused }
+import ./search { Search }
 import ./store
 
 // Keeps tables in a folder, and finds the rows that nothing else beats.
@@ -13,15 +17,28 @@ data Options { database: cli.File, command: Command }
 Options is cli.Cli { database as "DIR", command as "COMMAND" }
 
 type Command =
-  | create(name: Text, columns: Declarations)    // make a table, with columns such as fee:number
-  | load(name: Text, csv: cli.FileOrDash, Load)  // add rows from a CSV file, or from - for stdin
-  | drop(name: Text)                             // remove a table
-  | tables                                       // list the tables
+  | create(name: Text, columns: Declarations)     // make a table, with columns such as fee:number
+  | load(name: Text, file: cli.FileOrDash, Load)  // add rows from a CSV file, or from - for stdin
+  | drop(name: Text)                              // remove a table
+  | tables                                        // list the tables
+  | query(text: Text, Tuning)                     // print the rows that nothing beats, as CSV
 
 type Declarations = List<Text> where it.size > 0
 
 data Load {
   replace: Bool,  // discard the rows that the table has
+}
+
+data Tuning {
+  window: Capacity = 1000,     // how many rows a pass compares each row with
+  buffer: Capacity = 100_000,  // how many rows a sort or a join holds in memory
+  verbose: Bool,               // describe each step on standard error
+}
+
+Tuning is cli.Cli { verbose as "-v --verbose" }
+
+fn Tuning.settings(self) -> search.Settings {
+  search.Settings { window: @window, buffer: @buffer, is_verbose: @verbose }
 }
 
 table Exit       | code: u8 {
@@ -33,16 +50,17 @@ table Exit       | code: u8 {
 fn run(database: Path, command: Command) -> Exit {
   match command {
     :create(name, columns) => store.create_table(database, name, schema.parse_columns(columns))
-    :load(name, csv, options) => load(database, name, csv.path(), options)
+    :load(name, file, options) => load(database, name, file.path(), options)
     :drop(name) => store.drop_table(database, name)
     :tables => list_tables(database)
+    :query(text, tuning) => print_answer(search.open(database, text, tuning.settings()))
   }
 
   :done
 }
 
-fn load(database: Path, name: Str, csv: Path?, options: Load) {
-  var input = io.reader_or_stdin(csv)
+fn load(database: Path, name: Str, file: Path?, options: Load) {
+  var input = io.reader_or_stdin(file)
   store.load(database, name, options.replace, (columns, edit writer) => {
     csv_input.each_row(edit input, columns, row => writer.add(row))
   })
@@ -53,6 +71,19 @@ fn list_tables(database: Path) {
     columns = each.columns.map(column => "{column.name}:{column.kind.name}").join(" ")
     Console.print("{each.name} ({each.extent.rows.with_noun("row", "rows")}) {columns}")
   }
+}
+
+fn print_answer(opened: Search) {
+  answer = engine.answer(opened)
+  var writer = csv.Writer.for_programs(',', line_ending: :lf)
+  io.with_stdout(add => {
+    writer.write_row(opened.plan.selected.map(field => field.label))
+    add(writer.take_text())
+    answer.each(row => {
+      for field in opened.plan.selected { writer.write_cell(field.cell(row)) }
+      add(writer.take_text())
+    })
+  })
 }
 
 fn report(exit: Exit, message: Str) -> u8 {

@@ -8,7 +8,7 @@ import bytes { Bytes }
 import file_trees
 import io
 import ./record_file
-import ./row_file { Extent, Writer }
+import ./row_file { Extent, RowFile, Writer }
 import ./schema { Column, Refused }
 
 pub data Table { name: Text, columns: List<Column>, file_number: Int, extent: Extent }
@@ -43,6 +43,23 @@ fn read_catalog(folder: Path) -> Catalog {
 }
 
 pub fn tables(folder: Path) -> List<Table> { read_catalog(folder).tables }
+
+// Returns these tables as they were at one moment. Later changes don't affect the open files.
+pub fn open_tables(folder: Path, names: [Text]) -> (List<Table>, List<RowFile<Row>>) {
+  loop {
+    catalog = read_catalog(folder)
+    found = names.map(name => catalog.tables[catalog.position(name)])
+    files = found.map(
+      each => row_file.open<Row>(rows_path(folder, each.file_number), each.extent)
+    ) catch e {
+      // A change may have replaced or dropped a table since the catalog was read.
+      if e.reason is :missing and read_catalog(folder) != catalog { continue }
+      fail e
+    }
+
+    return (found, files)
+  }
+}
 
 // Makes the database too, if the folder is missing or empty.
 pub fn create_table(folder: Path, name: Str, columns: [Column]) {

@@ -107,7 +107,9 @@ table Change   | arguments: Str {
   drop         | "db drop harbors"
 }
 
-const reads: List<Text> = ["db tables", "new tables"]
+// Opposite measures keep every row that has a fee.
+const list_harbors = "db query 'select * from harbors skyline of fee min, fee max'"
+const reads: List<Text> = ["db tables", "new tables", list_harbors]
 
 test "whatever fails, a change is whole or absent" with scenarios {
   set_time_limit(120s)
@@ -121,4 +123,17 @@ test "whatever fails, a change is whole or absent" with scenarios {
 test "two changes at once act as if one ran after the other" (first: Change, second: Change)
     with scenarios {
   with_table(() => check_concurrent(first.arguments, second.arguments, reads: reads))
+}
+
+test "a query sees a table as it was before a change, or after it" with scenarios {
+  change = each(Change.add, :replace, :drop)
+  is_query_paused = each(true, false)
+  with_table(() => {
+    expect output("db load harbors -", "name,fee\nUtö,400\n") == ""
+    if is_query_paused {
+      check_concurrent(list_harbors, change.arguments, reads: reads)
+    } else {
+      check_concurrent(change.arguments, list_harbors, reads: reads)
+    }
+  })
 }

@@ -1,0 +1,79 @@
+// Worked examples, run through the real main on a simulated machine.
+import server/scenarios { CommandResult, read_file_bytes, run_command, write_file }
+import ./helpers { files_in, output, refusal }
+
+const harbors = """
+  id,name,fee,distance
+  1,Grinda,400,14
+  2,Sandhamn,550,30
+  3,Möja,250,26
+  4,"Utö, norra",250.0,26
+  5,Vaxholm,450,9
+  6,Finnhamn,300,28
+  7,Rödlöga,,40
+  """
+
+fn with_harbors(scene: fn()) {
+  scenarios.run(main, autostart: false, () => {
+    expect output("db create harbors id:number name:text fee:number distance:number") == ""
+    expect output("db load harbors -", harbors) == ""
+    scene()
+  })
+}
+
+const cheap_and_near = "'select name, fee from harbors skyline of fee min, distance min'"
+
+test "the unbeaten rows are printed as they were loaded, with their ties" with scenarios {
+  with_harbors(() => {
+    expect output("db query {cheap_and_near} --window {each(1, 2, 1000)}")
+      == "name,fee\nGrinda,400\nMöja,250\n\"Utö, norra\",250.0\nVaxholm,450\n"
+    expect files_in("db") == ["1.rows", "catalog"]
+  })
+}
+
+test "an unsuitable row beats nothing" with scenarios {
+  with_harbors(() => {
+    expect output("db query 'select name from harbors where distance > 26 skyline of fee min'")
+      == "name\nFinnhamn\n"
+    expect output("db query 'select * from harbors where fee < 0 skyline of fee min'")
+      == "id,name,fee,distance\n"
+  })
+}
+
+test "an unknown value is the worst on its measure, but the row can win on another" with scenarios {
+  with_harbors(() => {
+    expect output("db query 'select name from harbors skyline of fee max'") == "name\nSandhamn\n"
+    expect output("db query 'select name from harbors skyline of fee max, distance max'")
+      == "name\nSandhamn\nRödlöga\n"
+  })
+}
+
+test "a small window spills, and takes more passes" with scenarios {
+  with_harbors(() => {
+    expect run_command("db query {cheap_and_near} --window 2 -v").stderr == """
+      harbors: 7 read, 7 suitable
+      pass 1: 2 unbeaten so far, 2 left
+      pass 2: 4 unbeaten so far, 0 left
+
+      """
+  })
+}
+
+test "a bad query is refused" with scenarios {
+  with_harbors(() => {
+    expect run_command("db query 'select *'") == refusal("line 1, column 9: expected from")
+    expect run_command("db query 'select * from h skyline of a min'")
+      == refusal("there's no table called h")
+    expect run_command("db query {cheap_and_near} --window 0").exit_code == 2
+  })
+}
+
+test "a damaged table gives no answer" with scenarios {
+  with_harbors(() => {
+    var rows = read_file_bytes("db/1.rows") else panic("it was just loaded")
+    rows[rows.size - 1] ^= 1
+    write_file("db/1.rows", rows)
+    expect run_command("db query {cheap_and_near}")
+      == CommandResult { exit_code: 3, stderr: "skyline: db/1.rows is damaged\n" }
+  })
+}
