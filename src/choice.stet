@@ -3,10 +3,10 @@ import bytes { Bytes }
 import ./dominance { dominates, is_no_worse }
 
 // A choice has a row from the query's left table, its right table or both. Each pair below has 0 or
-// [] for a table that it has no row from. Choices sort in the order that their rows were loaded.
+// [] for a table that it has no row from. Choices sort by their costs.
 pub data Choice {
-  origin: (Int, Int),  // Each row's number in its table, from 1.
   costs: List<Int>,    // The left table's measures come first.
+  origin: (Int, Int),  // Each row's number in its table, from 1.
   cells: (List<Text>, List<Text>),
 }
 

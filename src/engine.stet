@@ -52,10 +52,10 @@ fn window_pass(
 }
 
 fn in_table_order(search: Search, rows: RowFile<Choice>) -> RowFile<Choice> {
-  var sorting = sorter.new<Choice>(search.database, search.settings.buffer)
-  rows.each(row => sorting.add(row))
+  var sorting = sorter.new<((Int, Int), Choice)>(search.database, search.settings.buffer)
+  rows.each(row => sorting.add((row.origin, row)))
 
   var sorted = row_file.scratch<Choice>(search.database)
-  sorting.drain(row => sorted.add(row))
+  sorting.drain(entry => sorted.add(entry.1))
   sorted.finish()
 }

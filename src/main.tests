@@ -13,10 +13,23 @@ const harbors = """
   7,Rödlöga,,40
   """
 
+const moorings = """
+  harbor,kind,depth,shelter
+  1,jetty,1.5,5
+  1,buoy,3,2
+  1.0,rock,3,1
+  2,jetty,3,2
+  3,jetty,2.5,3
+  9,anchor,9,9
+  ,anchor,9,9
+  """
+
 fn with_harbors(scene: fn()) {
   scenarios.run(main, autostart: false, () => {
     expect output("db create harbors id:number name:text fee:number distance:number") == ""
     expect output("db load harbors -", harbors) == ""
+    expect output("db create moorings harbor:number kind:text depth:number shelter:number") == ""
+    expect output("db load moorings -", moorings) == ""
     scene()
   })
 }
@@ -27,7 +40,7 @@ test "the unbeaten rows are printed as they were loaded, with their ties" with s
   with_harbors(() => {
     expect output("db query {cheap_and_near} --window {each(1, 2, 1000)}")
       == "name,fee\nGrinda,400\nMöja,250\n\"Utö, norra\",250.0\nVaxholm,450\n"
-    expect files_in("db") == ["1.rows", "catalog"]
+    expect files_in("db") == ["1.rows", "2.rows", "catalog"]
   })
 }
 
@@ -56,6 +69,17 @@ test "a small window spills, and takes more passes" with scenarios {
       pass 2: 4 unbeaten so far, 0 left
 
       """
+  })
+}
+
+fn berths(conditions: Str) -> Text {
+  "'select name, kind from harbors join moorings on id = harbor {conditions} skyline of fee min, distance min, shelter max'"
+}
+
+test "a join compares pairs of rows, after the conditions" with scenarios {
+  with_harbors(() => {
+    expect output("db query {berths("")}") == "name,kind\nGrinda,jetty\nMöja,jetty\n"
+    expect output("db query {berths("where depth >= 2")}") == "name,kind\nGrinda,buoy\nMöja,jetty\n"
   })
 }
 

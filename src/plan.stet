@@ -7,6 +7,10 @@ import ./store { Table }
 
 pub type Side = left | right
 
+pub fn Side.other(self) -> Side {
+  if self is :left { :right } else { :left }
+}
+
 pub data Field { side: Side, position: Int, kind: Kind, label: Text }
 pub data Measure { field: Field, goal: Goal }
 pub data Condition { first: Term, comparison: Comparison, second: Term, written: Text }
@@ -142,6 +146,16 @@ pub proof fn better_costs_less(low: number.Ordinal, high: number.Ordinal, goal: 
   claim (cost_of(high, :max) < cost_of(low, :max)) == (low < high)
   claim cost_of(low, goal) < cost_of(none, goal)
 }
+
+pub fn Condition.fields_on(self, side: Side) -> List<Field> {
+  [@first, @second].filter_map(term => if term is :field(field) and field.side == side {
+    field
+  } else {
+    none
+  })
+}
+
+pub fn Condition.reads(self, side: Side) -> Bool { not @fields_on(side).is_empty() }
 
 // A blank cell fails every condition.
 pub fn Condition.holds(self, row: Choice) -> Bool {
