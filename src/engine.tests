@@ -5,9 +5,11 @@ import ./model { Measures, Rule, Trip, crowded_trip }
 
 type Room = Int where 1 <= it <= 5
 
-data Tuning { window: Room, buffer: Room }
+data Tuning { window: Room, buffer: Room, no_prune: Bool }
 
-fn Tuning.options(self) -> Text { "--window {@window} --buffer {@buffer}" }
+fn Tuning.options(self) -> Text {
+  "--window {@window} --buffer {@buffer}" + if @no_prune { " --no-prune" } else { "" }
+}
 
 fn check_against_model(trip: Trip, tuning: Tuning) {
   scenarios.run(main.main, autostart: false, () => {

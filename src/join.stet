@@ -3,8 +3,13 @@ import bytes { Bytes }
 import ./choice { Capacity, Choice }
 import ./row_file { Reader, RowFile }
 
-// One table's row, ready to be joined. Halves sort by key.
-pub data Half { key: List<u8>, row: Choice }
+// One table's row, ready to be joined. Halves sort by these fields in turn, which puts each after
+// any that it could be pruned for.
+pub data Half {
+  key: List<u8>,
+  compared: List<u8>,  // The values that conditions compare with the other table's.
+  row: Choice,
+}
 
 pub Half is Ordered
 pub Half is Bytes

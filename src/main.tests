@@ -83,6 +83,32 @@ test "a join compares pairs of rows, after the conditions" with scenarios {
   })
 }
 
+test "a row is pruned only for a suitable row with its own join key" with scenarios {
+  with_harbors(() => {
+    // The anchorage of the unknown harbor 9 has the best shelter of all, and prunes nothing.
+    all = run_command("db query {berths("")} -v")
+    expect all.stderr.contains("harbors: 0 pruned") and all.stderr.contains("moorings: 2 pruned")
+
+    // Grinda's jetty is too shallow, so only the buoy prunes the rock.
+    deep = run_command("db query {berths("where depth >= 2")} -v")
+    expect deep.stderr.contains("moorings: 1 pruned")
+
+    unpruned = run_command("db query {berths("")} -v --no-prune")
+    expect unpruned.stderr.contains("moorings: 0 pruned") and unpruned.stdout == all.stdout
+  })
+}
+
+test "a row isn't pruned for one that a condition across the join may rule out" with scenarios {
+  with_harbors(() => {
+    _ = output("db create boats harbor:number boat:text draft:number")
+    _ = output("db load boats -", "harbor,boat,draft\n1,Vega,2\n")
+
+    // The jetty has the best shelter, but only the join shows that it's too shallow for this boat.
+    text = "select boat, kind from boats join moorings on boats.harbor = moorings.harbor where depth >= draft skyline of shelter max"
+    expect output("db query '{text}'") == "boat,kind\nVega,buoy\n"
+  })
+}
+
 test "a bad query is refused" with scenarios {
   with_harbors(() => {
     expect run_command("db query 'select *'") == refusal("line 1, column 9: expected from")

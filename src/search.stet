@@ -9,6 +9,7 @@ import ./store
 pub data Settings {
   window: Capacity,  // how many rows a pass compares each row with
   buffer: Capacity,  // how many rows a sort or a join holds in memory
+  prunes: Bool,
   is_verbose: Bool,
 }
 
