@@ -1,0 +1,95 @@
+// One pass over presorted rows, where no row comes before one that beats it.
+//
+// A row that nothing has beaten on arrival is settled at once, and the window only has to remember
+// its costs. Exact ties share a place in the window, so any number of them take a single pass.
+import ./choice { Capacity, Choice, is_covered, is_unbeaten }
+import ./dominance { beats, dominates }
+
+pub type Verdict = beaten | settled | spill
+
+pub type Sieve {
+  pub readonly capacity: Capacity,
+  held: List<List<Int>> = [],
+  pub readonly offered: ProofOnly<List<Choice>> = proof_only([]),
+  pub readonly settled: ProofOnly<List<Choice>> = proof_only([]),
+  pub readonly spilled: ProofOnly<List<Choice>> = proof_only([]),
+}
+  claim @held.size <= @capacity and @held.size <= @settled.size
+  claim if @spilled.size > 0 { @held.size == @capacity }
+  claim every costs in @held {
+    any row in @settled { row.costs == costs }
+  }
+  claim every row in @settled { @held.has(row.costs) }
+
+  // No row is invented or repeated, and no unbeaten one is lost, however many tie with it.
+  claim every row: Choice {
+    @settled.count_of(row) + @spilled.count_of(row) <= @offered.count_of(row)
+  }
+  claim every row in @offered {
+    if is_unbeaten(row, @offered) {
+      @settled.count_of(row) + @spilled.count_of(row) == @offered.count_of(row)
+    }
+  }
+
+  claim if is_presorted(@offered) {
+    every row in @settled { is_unbeaten(row, @offered) }
+  }
+
+  // The next pass needs neither the settled rows nor the dropped ones to judge what's left.
+  claim every row in @spilled { is_unbeaten(row, @settled) }
+  claim every row in @offered { is_covered(row, @settled) or is_covered(row, @spilled) }
+
+pub spec fn is_presorted(rows: [Choice]) -> Bool {
+  every later in 0..rows.size {
+    every earlier in 0..later { not dominates(rows[later].costs, rows[earlier].costs) }
+  }
+}
+
+pub fn Sieve.new(capacity: Capacity) -> Sieve {
+  claim result.capacity == capacity and result.offered.size == 0
+
+  Sieve { capacity }
+}
+
+pub fn Sieve.offer(edit self, row: Choice) -> Verdict {
+  claim @offered == old @offered + [row]
+  claim @settled == if result is :settled { old @settled + [row] } else { old @settled }
+  claim @spilled == if result is :spill { old @spilled + [row] } else { old @spilled }
+
+  @offered = proof_only(@offered + [row])
+  prove every other in @offered {
+    if is_unbeaten(other, @offered) { is_unbeaten(other, old @offered) }
+  }
+
+  prove if is_presorted(@offered) { is_presorted(old @offered) }
+  if @held.any(costs => beats(costs, row.costs)) {
+    prove not is_unbeaten(row, @offered)
+    return :beaten
+  }
+
+  is_tie = @held.last() == row.costs
+  if not is_tie and @held.size == @capacity {
+    @spilled = proof_only(@spilled + [row])
+    return :spill
+  }
+
+  if not is_tie { @held.push(row.costs) }
+  @settled = proof_only(@settled + [row])
+  :settled
+}
+
+// The unbeaten rows of a pass's input are its settled rows and the unbeaten rows of what it spills.
+pub proof fn a_pass_keeps_the_answer(sieve: Sieve, row: Choice) {
+  require is_presorted(sieve.offered)
+
+  claim (sieve.offered.has(row) and is_unbeaten(row, sieve.offered))
+    == (sieve.settled.has(row) or (sieve.spilled.has(row) and is_unbeaten(row, sieve.spilled)))
+
+  prove every other in sieve.spilled { sieve.offered.has(other) }
+  prove if sieve.settled.has(row) { sieve.offered.has(row) }
+
+  if sieve.offered.first_where(other => dominates(other.costs, row.costs)) is some(winner) {
+    prove is_covered(winner, sieve.settled) or is_covered(winner, sieve.spilled)
+    prove not is_unbeaten(row, sieve.settled) or not is_unbeaten(row, sieve.spilled)
+  }
+}

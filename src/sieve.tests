@@ -1,0 +1,53 @@
+import ./choice { Choice }
+import ./ranking { Sampler }
+
+type Cost = Int where 0 <= it <= 4
+type SmallCapacity = Int where 1 <= it <= 4
+
+// Returns the positions of the rows that are settled, and how many passes that took.
+fn settle_all(points: [(Cost, Cost)], capacity: Capacity) -> (List<Int>, Int) {
+  rows = List.filled_by(points.size, i => Choice {
+    costs: [points[i].0, points[i].1],
+    origin: (i, 0),
+    cells: ([], []),
+  })
+
+  var sampler = Sampler.new()
+  for row in rows { sampler.add(row.costs) }
+  ranking = sampler.ranking(2)
+
+  var pending = rows.sorted_by(row => ranking.sort_entry(row)), settled = List<Int>(), passes = 0
+  while not pending.is_empty() {
+    var sieve = Sieve.new(capacity), spilled = List<Choice>()
+    for row in pending {
+      match sieve.offer(row) {
+        :beaten => {}
+        :settled => settled.push(row.origin.0)
+        :spill => spilled.push(row)
+      }
+    }
+
+    pending = spilled
+    passes += 1
+  }
+
+  (settled.sorted(), passes)
+}
+
+test "presorted passes settle exactly the unbeaten rows, a full window at a time" (
+  points: List<(Cost, Cost)>,
+  capacity: SmallCapacity,
+) {
+  expected = List.filled_by(points.size, i => i).filter(i => {
+    (x, y) = points[i]
+    not points.any(other => other.0 <= x and other.1 <= y and other != (x, y))
+  })
+
+  distinct_count = Set.of(expected.map(i => points[i])).size
+  expect settle_all(points, capacity) == (expected, distinct_count.ceil_div(capacity))
+}
+
+test "more ties than the window or the sample holds take one pass" {
+  tie: (Cost, Cost) = (1, 1)
+  expect settle_all(List.filled(300, tie), 1) == (List.filled_by(300, i => i), 1)
+}
