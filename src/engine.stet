@@ -1,54 +1,46 @@
 // Runs passes until every candidate is either settled as unbeaten or dropped as beaten.
-import ./candidates
 import ./choice { Choice }
-import ./row_file { RowFile, Writer }
-import ./search { Search }
+import ./pass { Input, Method, Output }
+import ./row_file { RowFile }
+import ./search { Search, Settings }
 import ./sorter
-import ./window { Window }
 
-// The rows that the next pass has to judge.
-type Pending = tables | left_over(carried: List<Choice>, spilled: RowFile<Choice>)
+// What the latest pass did.
+data Summary { method: Method, judged: Int, left: Int }
 
-// Returns the unbeaten choices, in the order that their rows were loaded.
-pub fn answer(search: Search) -> RowFile<Choice> {
-  var settled = row_file.scratch<Choice>(search.database), pending: Pending = :tables, passes = 0
-  loop {
-    var spill = row_file.scratch<Choice>(search.database)
-    carried = window_pass(search, pending, edit settled, edit spill)
-    spilled = spill.finish()
-    left = carried.size + spilled.extent.rows
-    passes += 1
-    search.note("pass {passes}: {settled.extent.rows} unbeaten so far, {left} left")
-    if left == 0 { return in_table_order(search, settled.finish()) }
-    pending = :left_over(carried, spilled)
-  }
-}
-
-fn each_pending<E>(search: Search, pending: Pending, visit: fn(take Choice) fails E) {
-  match pending {
-    :tables => candidates.for_each(search, visit)
-    :left_over(carried, spilled) => {
-      // The carried rows go first, since they haven't yet had their chance to beat the others.
-      for row in carried { visit(row) }
-      spilled.each(visit)
+// A window pass is the cheapest way to drop many rows, so `auto` goes on with them while each drops
+// at least half. Otherwise the answer is probably large, and it pays to sort what's left.
+fn next_method(settings: Settings, latest: Summary?) -> Method {
+  if latest is some(summary) and summary.method is not :window { return :sorted }
+  match settings.strategy {
+    :passes => :window
+    :presort => :presort
+    :auto => {
+      summary = latest else return :window
+      if summary.left > max(summary.judged / 2, settings.window) { :presort } else { :window }
     }
   }
 }
 
-// Returns the rows that entered the window too late to be settled.
-fn window_pass(
-  search: Search,
-  pending: Pending,
-  edit settled: Writer<Choice>,
-  edit spill: Writer<Choice>,
-) -> List<Choice> {
-  var window = Window.new(search.settings.window)
-  each_pending(search, pending, row => {
-    if window.offer(row) is some(overflow) { spill.add(overflow) }
-  })
+// Returns the unbeaten choices, in the order that their rows were loaded.
+pub fn answer(search: Search) -> RowFile<Choice> {
+  var settled = row_file.scratch<Choice>(search.database), input: Input = :tables
+  var latest: Summary? = none, passes = 0
+  loop {
+    method = next_method(search.settings, latest)
+    var output = Output { settled, spill: row_file.scratch<Choice>(search.database) }
+    judged = pass.run(search, method, input, edit output)
+    left = output.carried.size + output.spill.extent.rows
+    settled = take output.settled
+    passes += 1
+    search.note(
+      "pass {passes} ({method.name}): {judged} judged, {left} left, {settled.extent.rows} unbeaten so far"
+    )
+    if left == 0 { return in_table_order(search, settled.finish()) }
 
-  for row in window.early { settled.add(row) }
-  window.late
+    latest = Summary { method, judged, left }
+    input = :left_over(take output.carried, (take output.spill).finish())
+  }
 }
 
 fn in_table_order(search: Search, rows: RowFile<Choice>) -> RowFile<Choice> {

@@ -1,14 +1,16 @@
-import server/scenarios
+import server/scenarios { run_command }
 import ./helpers { output }
 import ./main
 import ./model { Measures, Rule, Trip, crowded_trip }
+import ./search { Strategy }
 
 type Room = Int where 1 <= it <= 5
 
-data Tuning { window: Room, buffer: Room, no_prune: Bool }
+data Tuning { strategy: Strategy, window: Room, buffer: Room, no_prune: Bool }
 
 fn Tuning.options(self) -> Text {
-  "--window {@window} --buffer {@buffer}" + if @no_prune { " --no-prune" } else { "" }
+  "--strategy {@strategy.name} --window {@window} --buffer {@buffer}"
+    + if @no_prune { " --no-prune" } else { "" }
 }
 
 fn check_against_model(trip: Trip, tuning: Tuning) {
@@ -29,4 +31,23 @@ test "the answer is the model's on crowded tables" (
   tuning: Tuning,
 ) with scenarios {
   check_against_model(crowded_trip(seed, rule, measures), tuning)
+}
+
+// Returns the method of each pass, for rows in which x and y pull against each other, or don't.
+fn methods(options: Str, is_trade_off: Bool) -> List<Text> {
+  rows = List.filled_by(9, i => "{i},{if is_trade_off { -i } else { -(i % 3) }}\n").join("")
+  _ = output("db load points - --replace", "x,y\n{rows}")
+  log = run_command("db query 'select * from points skyline of x min, y min' -v {options}").stderr
+  log.lines().filter_map(line => line.cut('(').1.map(rest => Text(rest.cut(')').0)))
+}
+
+test "it presorts only when a pass leaves most of its rows, unless it's told which" with scenarios {
+  scenarios.run(main.main, autostart: false, () => {
+    _ = output("db create points x:number y:number")
+    expect methods("--window 3", is_trade_off: true) == ["window", "presort", "sorted"]
+    expect methods("--window 2", is_trade_off: false) == ["window", "window"]
+    expect methods("--window 3 --strategy passes", is_trade_off: true)
+      == ["window", "window", "window"]
+    expect methods("--window 3 --strategy presort", is_trade_off: false) == ["presort"]
+  })
 }

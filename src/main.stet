@@ -30,16 +30,23 @@ data Load {
 }
 
 data Tuning {
-  window: Capacity = 1000,     // how many rows a pass compares each row with
-  buffer: Capacity = 100_000,  // how many rows a sort or a join holds in memory
-  no_prune: Bool,              // join every suitable row, without pruning first
-  verbose: Bool,               // describe each step on standard error
+  strategy: search.Strategy = :auto,  // sort the rows first, or only make repeated passes
+  window: Capacity = 1000,            // how many rows a pass compares each row with
+  buffer: Capacity = 100_000,         // how many rows a sort or a join holds in memory
+  no_prune: Bool,                     // join every suitable row, without pruning first
+  verbose: Bool,                      // describe each step on standard error
 }
 
-Tuning is cli.Cli { verbose as "-v --verbose" }
+Tuning is cli.Cli { strategy as "--strategy", verbose as "-v --verbose" }
 
 fn Tuning.settings(self) -> search.Settings {
-  search.Settings { window: @window, buffer: @buffer, prunes: not @no_prune, is_verbose: @verbose }
+  search.Settings {
+    strategy: @strategy,
+    window: @window,
+    buffer: @buffer,
+    prunes: not @no_prune,
+    is_verbose: @verbose,
+  }
 }
 
 table Exit       | code: u8 {

@@ -65,8 +65,8 @@ test "a small window spills, and takes more passes" with scenarios {
   with_harbors(() => {
     expect run_command("db query {cheap_and_near} --window 2 -v").stderr == """
       harbors: 7 read, 7 suitable
-      pass 1: 2 unbeaten so far, 2 left
-      pass 2: 4 unbeaten so far, 0 left
+      pass 1 (window): 7 judged, 2 left, 2 unbeaten so far
+      pass 2 (window): 2 judged, 0 left, 4 unbeaten so far
 
       """
   })

@@ -6,7 +6,10 @@ import ./query
 import ./row_file { RowFile }
 import ./store
 
+pub type Strategy = auto | presort | passes
+
 pub data Settings {
+  strategy: Strategy,
   window: Capacity,  // how many rows a pass compares each row with
   buffer: Capacity,  // how many rows a sort or a join holds in memory
   prunes: Bool,
