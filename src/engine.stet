@@ -1,46 +1,95 @@
-// Runs passes until every candidate is either settled as unbeaten or dropped as beaten.
+// Runs passes until every candidate is either settled as unbeaten or dropped as beaten, and saves a
+// checkpoint between them.
 import ./choice { Choice }
-import ./pass { Input, Method, Output }
-import ./row_file { RowFile }
+import ./pass { Method, Output }
+import ./row_file { Damaged, RowFile }
 import ./search { Search, Settings }
 import ./sorter
+import ./workspace { Checkpoint, Workspace }
 
-// What the latest pass did.
-data Summary { method: Method, judged: Int, left: Int }
+// The run has made as many passes as it was allowed, and the same query will resume from there.
+pub data Paused { passes: Int, left: Int }
+
+// Returns the unbeaten choices, in the order that their rows were loaded.
+pub fn answer(search: Search) -> RowFile<Choice> {
+  work = workspace.enter(search.database, search.text)
+  resumed = resume(search, work) catch Damaged(damaged) {
+    // A checkpoint only saves time, and the tables still have all that went into it.
+    Log.line("skyline: starting over, since {damaged.file_name} is damaged")
+    none
+  }
+
+  rows = if take resumed is some(finished) {
+    finished
+  } else {
+    work.clear()
+    run_passes(search, work, none)
+  }
+
+  work.discard()
+  rows
+}
+
+// Returns none if there's nothing to resume.
+fn resume(search: Search, work: Workspace) -> RowFile<Choice>? {
+  saved = try work.checkpoint(search.plan.tables)
+  search.note("resuming after pass {saved.passes}")
+  run_passes(search, work, saved)
+}
+
+fn run_passes(search: Search, work: Workspace, take start: Checkpoint?) -> RowFile<Choice> {
+  var latest = start, passes_in_run = 0
+  loop {
+    method = next_method(search.settings, latest)
+    input = work.input_after(latest)
+    var output = work.output_after(latest)
+    judged = pass.run(search, method, input, edit output) catch e {
+      output.abandon()  // The pass may have failed by filling the disk.
+      fail e
+    }
+
+    Output { settled, spill, carried } = take output
+    (settled_rows, spilled_rows) = (settled.finish(), spill.finish())
+    next = Checkpoint {
+      tables: search.plan.tables,
+      passes: (latest?.passes else 0) + 1,
+      method,
+      judged,
+      settled: settled_rows.extent,
+      spilled: spilled_rows.extent,
+      carried,
+    }
+
+    search.note(describe(next))
+    if next.left() == 0 { return in_table_order(search, settled_rows) }
+
+    work.save(next, settled_rows, spilled_rows)
+    passes_in_run += 1
+    if search.settings.max_passes == passes_in_run {
+      fail Paused { passes: next.passes, left: next.left() }
+    }
+
+    latest = next
+  }
+}
 
 // A window pass is the cheapest way to drop many rows, so `auto` goes on with them while each drops
 // at least half. Otherwise the answer is probably large, and it pays to sort what's left.
-fn next_method(settings: Settings, latest: Summary?) -> Method {
-  if latest is some(summary) and summary.method is not :window { return :sorted }
+fn next_method(settings: Settings, latest: Checkpoint?) -> Method {
+  if latest is some(saved) and saved.method is not :window { return :sorted }
   match settings.strategy {
     :passes => :window
     :presort => :presort
     :auto => {
-      summary = latest else return :window
-      if summary.left > max(summary.judged / 2, settings.window) { :presort } else { :window }
+      saved = latest else return :window
+      if saved.left() > max(saved.judged / 2, settings.window) { :presort } else { :window }
     }
   }
 }
 
-// Returns the unbeaten choices, in the order that their rows were loaded.
-pub fn answer(search: Search) -> RowFile<Choice> {
-  var settled = row_file.scratch<Choice>(search.database), input: Input = :tables
-  var latest: Summary? = none, passes = 0
-  loop {
-    method = next_method(search.settings, latest)
-    var output = Output { settled, spill: row_file.scratch<Choice>(search.database) }
-    judged = pass.run(search, method, input, edit output)
-    left = output.carried.size + output.spill.extent.rows
-    settled = take output.settled
-    passes += 1
-    search.note(
-      "pass {passes} ({method.name}): {judged} judged, {left} left, {settled.extent.rows} unbeaten so far"
-    )
-    if left == 0 { return in_table_order(search, settled.finish()) }
-
-    latest = Summary { method, judged, left }
-    input = :left_over(take output.carried, (take output.spill).finish())
-  }
+fn describe(saved: Checkpoint) -> Text {
+  counts = "{saved.judged} judged, {saved.left()} left, {saved.settled.rows} unbeaten so far"
+  "pass {saved.passes} ({saved.method.name}): {counts}"
 }
 
 fn in_table_order(search: Search, rows: RowFile<Choice>) -> RowFile<Choice> {

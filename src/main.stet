@@ -34,8 +34,11 @@ data Tuning {
   window: Capacity = 1000,            // how many rows a pass compares each row with
   buffer: Capacity = 100_000,         // how many rows a sort or a join holds in memory
   no_prune: Bool,                     // join every suitable row, without pruning first
+  max_passes: PassCount?,             // pause at a checkpoint after this many passes
   verbose: Bool,                      // describe each step on standard error
 }
+
+type PassCount = Int where it >= 1
 
 Tuning is cli.Cli { strategy as "--strategy", verbose as "-v --verbose" }
 
@@ -45,6 +48,7 @@ fn Tuning.settings(self) -> search.Settings {
     window: @window,
     buffer: @buffer,
     prunes: not @no_prune,
+    max_passes: @max_passes,
     is_verbose: @verbose,
   }
 }
@@ -53,6 +57,7 @@ table Exit       | code: u8 {
   done           | 0
   refused        | 1
   storage_failed | 3
+  paused         | 4
 }
 
 fn run(database: Path, command: Command) -> Exit {
@@ -104,6 +109,10 @@ fn main() -> u8 {
     return match e {
       Refused(refused) => report(:refused, refused.message)
       Damaged(damaged) => report(:storage_failed, "{damaged.file_name} is damaged")
+      engine.Paused(paused) => report(
+        :paused,
+        "paused after pass {paused.passes}, with {paused.left} left to judge. Run it again to resume",
+      )
       io.Error(error) => report(:storage_failed, error.unquoted())
     }
   }

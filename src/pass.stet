@@ -15,6 +15,11 @@ pub type Method = window | presort | sorted  // The last is for what a sorted pa
 // Each row is dropped as beaten, or else goes to exactly one of these.
 pub data Output { settled: Writer<Choice>, spill: Writer<Choice>, carried: List<Choice> = [] }
 
+pub fn Output.abandon(take self) {
+  (take @spill).abandon()
+  (take @settled).abandon()
+}
+
 // Returns the number of rows that it was given.
 pub fn run(search: Search, method: Method, input: Input, edit output: Output) -> Int {
   var judged = 0

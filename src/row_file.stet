@@ -66,12 +66,7 @@ fn Reader.read_block(edit self) {
   @done.checksum = checksum
 }
 
-pub type Writer<T> {
-  file: io.File,
-  start: Size = 0,
-  pub readonly extent: Extent,
-  block: List<u8> = [],
-}
+pub type Writer<T> { file: io.File, start: Size = 0, extent: Extent, block: List<u8> = [] }
 
 // Continues a file from the end of its extent. With an empty extent, this starts a new file.
 pub fn extend<T>(path: Path, extent: Extent) -> Writer<T> {

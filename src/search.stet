@@ -13,11 +13,13 @@ pub data Settings {
   window: Capacity,  // how many rows a pass compares each row with
   buffer: Capacity,  // how many rows a sort or a join holds in memory
   prunes: Bool,
+  max_passes: Int?,
   is_verbose: Bool,
 }
 
 pub data Search {
   database: Path,
+  text: Text,
   plan: Plan,
   files: List<RowFile<store.Row>>,  // There's one for each of the plan's tables.
   settings: Settings,
@@ -29,7 +31,7 @@ pub fn open(database: Path, text: Str, settings: Settings) -> Search {
   if asked.join is some(join) { names.push(join.table_name) }
 
   (tables, files) = store.open_tables(database, names)
-  Search { database, plan: plan.make(asked, tables), files, settings }
+  Search { database, text, plan: plan.make(asked, tables), files, settings }
 }
 
 pub fn Search.note(self, message: Str) {

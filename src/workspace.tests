@@ -1,0 +1,119 @@
+import server/scenarios {
+  CommandResult, check_concurrent, power_loss, read_file_bytes, remove_file, run_command,
+  write_file,
+}
+import ./helpers { files_in, output }
+import ./main
+import ./model { Measures, Rule, crowded_trip }
+import ./search { Strategy }
+
+const points = "x,y\n1,5\n2,4\n9,9\n5,2\n3,3\n4,2\n5,1\n3,3\n"
+const answer = "x,y\n1,5\n2,4\n3,3\n4,2\n5,1\n3,3\n"
+const query = "db query 'select * from points skyline of x min, y min' --window 2"
+
+fn with_points(scene: fn()) {
+  scenarios.run(main.main, autostart: false, () => {
+    _ = output("db create points x:number y:number")
+    _ = output("db load points -", points)
+    scene()
+  })
+}
+
+fn pause() { expect run_command("{query} --max-passes 1").exit_code == 4 }
+
+test "a paused query prints no rows, and resumes after a power cut without its tables"
+    with scenarios {
+  with_points(() => {
+    expect run_command("{query} --max-passes 1") == CommandResult {
+      exit_code: 4,
+      stderr: "skyline: paused after pass 1, with 5 left to judge. Run it again to resume\n",
+    }
+
+    power_loss()
+    write_file("db/1.rows", "unreadable")
+    resumed = run_command("{query} -v")
+    expect resumed.stdout == answer and resumed.stderr.starts_with("resuming after pass 1\npass 2 ")
+    expect files_in("db") == ["1.rows", "catalog"]
+  })
+}
+
+test "a checkpoint isn't used once its table has changed" with scenarios {
+  with_points(() => {
+    pause()
+    match each(0, 1, 2) {
+      0 => _ = output("db load points -", "x,y\n0,0\n")
+      1 => _ = output("db load points - --replace", points.replace("9,9", "0,0"))
+      else => {
+        // Other files are restored over these, and only their checksum differs.
+        _ = output("other create points x:number y:number")
+        _ = output("other load points -", points.replace("9,9", "0,0"))
+        for name in ["catalog", "1.rows"] {
+          write_file("db/{name}", read_file_bytes("other/{name}") else panic("it was just made"))
+        }
+      }
+    }
+
+    expect output(query) == "x,y\n0,0\n"
+  })
+}
+
+test "a damaged or missing work file only costs the work" with scenarios {
+  with_points(() => {
+    pause()
+    names = files_in("db/checkpoints")
+    expect names.size == 3
+    path = "db/checkpoints/{names[each(0..3)]}"
+    var contents = read_file_bytes(path) else panic("it was just listed")
+    contents[contents.size - 1] ^= 1
+    if each(true, false) { write_file(path, contents) } else { remove_file(path) }
+
+    resumed = run_command(query)
+    expect resumed.exit_code == 0 and resumed.stdout == answer
+  })
+}
+
+test "whatever fails, no wrong answer is given, and the next run finishes" with scenarios {
+  set_time_limit(120s)
+  command = "{query} --strategy {each("auto", "passes")} --buffer 4"
+  with_points(() => {
+    first = simulate(() => run_command(command))
+    expect if first.exit_code == 0 {
+      first.stdout == answer
+    } else {
+      answer.starts_with(first.stdout)
+    }
+
+    // With no message, this also shows that no fault leaves a checkpoint without its files.
+    expect output(command) == answer
+    expect files_in("db/checkpoints").is_empty()
+  })
+}
+
+test "two runs of one query both get the answer" with scenarios {
+  set_time_limit(120s)
+  with_points(() => check_concurrent(query, query, reads: [query]))
+}
+
+type Room = Int where 1 <= it <= 3
+type Runs = List<(Strategy, Room)> where it.size <= 5
+
+test "a query can change its settings at every checkpoint" (
+  seed: u64,
+  rule: Rule,
+  measures: Measures,
+  runs: Runs,
+) with scenarios {
+  trip = crowded_trip(seed, rule, measures)
+  scenarios.run(main.main, autostart: false, () => {
+    trip.load()
+    for (strategy, window) in runs {
+      run = run_command(
+        "db query {trip.query()} --max-passes 1 --strategy {strategy.name} --window {window}"
+      )
+      expect (run.exit_code, run.stdout) == (4, "")
+        or run == CommandResult { stdout: trip.expected_csv() }
+    }
+
+    expect output("db query {trip.query()}") == trip.expected_csv()
+  })
+}
