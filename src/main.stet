@@ -10,6 +10,7 @@ import ./row_file { Damaged }
 import ./schema { Refused }
 import ./search { Search }
 import ./store
+import ./workspace
 
 // Keeps tables in a folder, and finds the rows that nothing else beats.
 data Options { database: cli.File, command: Command }
@@ -17,11 +18,12 @@ data Options { database: cli.File, command: Command }
 Options is cli.Cli { database as "DIR", command as "COMMAND" }
 
 type Command =
-  | create(name: Text, columns: Declarations)     // make a table, with columns such as fee:number
+  | create(name: Text, columns: Declarations)  // make a table, with columns such as fee:number
   | load(name: Text, file: cli.FileOrDash, Load)  // add rows from a CSV file, or from - for stdin
-  | drop(name: Text)                              // remove a table
-  | tables                                        // list the tables
-  | query(text: Text, Tuning)                     // print the rows that nothing beats, as CSV
+  | drop(name: Text)  // remove a table
+  | tables  // list the tables
+  | query(text: Text, Tuning)  // print the rows that nothing beats, as CSV
+  | clean  // discard what unfinished queries and loads have left
 
 type Declarations = List<Text> where it.size > 0
 
@@ -67,6 +69,7 @@ fn run(database: Path, command: Command) -> Exit {
     :drop(name) => store.drop_table(database, name)
     :tables => list_tables(database)
     :query(text, tuning) => print_answer(search.open(database, text, tuning.settings()))
+    :clean => clean(database)
   }
 
   :done
@@ -97,6 +100,12 @@ fn print_answer(opened: Search) {
       add(writer.take_text())
     })
   })
+}
+
+fn clean(database: Path) {
+  store.tidy(database)
+  count = workspace.discard_idle(database)
+  Console.print("discarded {count.with_noun("unfinished query", "unfinished queries")}")
 }
 
 fn report(exit: Exit, message: Str) -> u8 {

@@ -5,6 +5,7 @@
 // take turns by a lock on the folder. Readers need none, since committed rows are never overwritten
 // and a file's number is never used twice.
 import bytes { Bytes }
+import file_changes
 import file_trees
 import io
 import ./record_file
@@ -107,6 +108,16 @@ pub fn load<E>(
     rows = writer.finish()
     rows.sync()
     target.extent = rows.extent
+  })
+}
+
+// Frees the space that interrupted changes have left.
+pub fn tidy(folder: Path) {
+  change(folder, may_be_new: false, (edit catalog) => {
+    _ = file_changes.remove_temps(folder)
+    for each in catalog.tables {
+      _ = row_file.extend<Row>(rows_path(folder, each.file_number), each.extent)  // This cuts it.
+    }
   })
 }
 

@@ -46,11 +46,37 @@ pub fn enter(database: Path, query_text: Str) -> Workspace {
 fn try_lock(parent: Path, folder: Path) -> io.Lock? {
   _parent_lock = io.lock("{parent}/")
   io.make_folders(folder)
+  lock_if_idle(folder)
+}
+
+fn lock_if_idle(folder: Path) -> io.Lock? {
   io.lock("{folder}/", 0s) catch io.Error { reason: :busy, .. } { return none }
 }
 
 pub fn Workspace.discard(take self) {
   _parent_lock = io.lock("{@parent}/")
+  @remove()
+}
+
+// Discards the work of every query that isn't running, and returns how many there were.
+pub fn discard_idle(database: Path) -> Int {
+  parent: Path = "{database}/checkpoints"
+  if not io.exists(parent) { return 0 }
+
+  _parent_lock = io.lock("{parent}/")
+  var count = 0
+  for name in io.list_names(parent) {
+    if codec.from_hex(name)?.size != 32 { continue }  // It isn't a query's.
+    folder: Path = "{parent}/{name}"
+    lock = lock_if_idle(folder) else continue
+    Workspace { parent, folder, lock }.remove()
+    count += 1
+  }
+
+  count
+}
+
+fn Workspace.remove(take self) {
   @clear()
   io.remove(@folder)
 }

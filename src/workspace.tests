@@ -94,6 +94,25 @@ test "two runs of one query both get the answer" with scenarios {
   with_points(() => check_concurrent(query, query, reads: [query]))
 }
 
+test "clean frees what unfinished work has left, and nothing else" with scenarios {
+  with_points(() => {
+    expect output("db clean") == "discarded 0 unfinished queries\n"
+    pause()
+    rows = read_file_bytes("db/1.rows") else panic("it was just loaded")
+    write_file("db/1.rows", concat([rows, "from a killed load"]))
+    write_file("db/checkpoints/notes.txt", "mine")
+
+    expect output("db clean") == "discarded 1 unfinished query\n"
+    expect files_in("db") == ["1.rows", "catalog", "checkpoints/notes.txt"]
+    expect read_file_bytes("db/1.rows") == rows and output(query) == answer
+  })
+}
+
+test "clean leaves a running query alone" with scenarios {
+  set_time_limit(120s)
+  with_points(() => check_concurrent(query, "db clean", reads: [query]))
+}
+
 type Room = Int where 1 <= it <= 3
 type Runs = List<(Strategy, Room)> where it.size <= 5
 
