@@ -92,7 +92,7 @@ fn describe(saved: Checkpoint) -> Text {
   "pass {saved.passes} ({saved.method.name}): {counts}"
 }
 
-fn in_table_order(search: Search, rows: RowFile<Choice>) -> RowFile<Choice> {
+pub fn in_table_order(search: Search, rows: RowFile<Choice>) -> RowFile<Choice> {
   var sorting = sorter.new<((Int, Int), Choice)>(search.database, search.settings.buffer)
   rows.each(row => sorting.add((row.origin, row)))
 

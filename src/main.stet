@@ -10,6 +10,7 @@ import ./row_file { Damaged }
 import ./schema { Refused }
 import ./search { Search }
 import ./store
+import ./why
 import ./workspace
 
 // Keeps tables in a folder, and finds the rows that nothing else beats.
@@ -23,6 +24,7 @@ type Command =
   | drop(name: Text)  // remove a table
   | tables  // list the tables
   | query(text: Text, Tuning)  // print the rows that nothing beats, as CSV
+  | why(text: Text, choice: Text, Tuning)  // say what beat the choices that meet some conditions
   | clean  // discard what unfinished queries and loads have left
 
 type Declarations = List<Text> where it.size > 0
@@ -68,7 +70,12 @@ fn run(database: Path, command: Command) -> Exit {
     :load(name, file, options) => load(database, name, file.path(), options)
     :drop(name) => store.drop_table(database, name)
     :tables => list_tables(database)
-    :query(text, tuning) => print_answer(search.open(database, text, tuning.settings()))
+    :query(text, tuning) => {
+      search.with_open(database, text, tuning.settings(), opened => print_answer(opened))
+    }
+    :why(text, about, tuning) => {
+      search.with_open(database, text, tuning.settings(), opened => print_reasons(opened, about))
+    }
     :clean => clean(database)
   }
 
@@ -100,6 +107,10 @@ fn print_answer(opened: Search) {
       add(writer.take_text())
     })
   })
+}
+
+fn print_reasons(opened: Search, about: Str) {
+  io.with_stdout(add => why.explain(opened, about, line => add("{line}\n")))
 }
 
 fn clean(database: Path) {

@@ -109,6 +109,30 @@ test "a row isn't pruned for one that a condition across the join may rule out" 
   })
 }
 
+test "why names what ruled out or beat a choice, even a pruned one" with scenarios {
+  with_harbors(() => {
+    expect output("db why {berths("where depth >= 2")} 'id <= 2'") == """
+      Grinda, jetty [harbors 1, moorings 1]: ruled out by depth >= 2
+      Grinda, buoy [harbors 1, moorings 2]: unbeaten
+      Grinda, rock [harbors 1, moorings 3]: beaten by Grinda, buoy [harbors 1, moorings 2] on shelter 2 vs 1
+      Sandhamn, jetty [harbors 2, moorings 4]: beaten by Grinda, buoy [harbors 1, moorings 2] on fee 400 vs 550, distance 14 vs 30
+
+      """
+    expect output("db why 'select name from harbors skyline of fee min' \"name = 'Rödlöga'\"")
+      == "Rödlöga [harbors 7]: beaten by Möja [harbors 3] on fee 250 vs unknown\n"
+  })
+}
+
+test "why refuses a choice that doesn't exist" with scenarios {
+  with_harbors(() => {
+    expect run_command("db why {cheap_and_near} 'id = 8'") == refusal("no choice has id = 8")
+    expect run_command("db why {berths("")} 'id = 5'")
+      == refusal("no choice has id = 5 (a row with no partner in the join isn't a choice)")
+    expect run_command("db why {cheap_and_near} 'id ='")
+      == refusal("in the choice, line 1, column 5: expected a column")
+  })
+}
+
 test "a bad query is refused" with scenarios {
   with_harbors(() => {
     expect run_command("db query 'select *'") == refusal("line 1, column 9: expected from")

@@ -93,7 +93,7 @@ fn bind_measure(tables: [Table], measure: query.Measure) -> Measure {
   Measure { field, goal: measure.goal }
 }
 
-fn bind_condition(tables: [Table], condition: query.Condition) -> Condition {
+pub fn bind_condition(tables: [Table], condition: query.Condition) -> Condition {
   (first, second) = (bind_term(tables, condition.first), bind_term(tables, condition.second))
   if first.kind() != second.kind() { fail mixed_kinds(condition.written) }
   Condition { first, comparison: condition.comparison, second, written: condition.written }

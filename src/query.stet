@@ -43,6 +43,11 @@ pub fn parse(text: Str) -> Query {
   parse_whole(text, (edit scanner) => read_query(edit scanner))
 }
 
+// Reads what could follow `where`.
+pub fn parse_conditions(text: Str) -> List<Condition> {
+  parse_whole(text, (edit scanner) => read_conditions(edit scanner))
+}
+
 fn parse_whole<T: Owned>(text: Str, read_part: fn(edit Scanner) -> T fails scan.ParseError) -> T {
   var scanner = scan.new(text)
   {

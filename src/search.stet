@@ -1,7 +1,7 @@
 // One query over one moment's tables, and how it's to be run. No setting changes the answer.
 import system
 import ./choice { Capacity }
-import ./plan { Plan }
+import ./plan { Condition, Plan }
 import ./query
 import ./row_file { RowFile }
 import ./store
@@ -21,17 +21,26 @@ pub data Search {
   database: Path,
   text: Text,
   plan: Plan,
-  files: List<RowFile<store.Row>>,  // There's one for each of the plan's tables.
+  files: [RowFile<store.Row>],  // There's one for each of the plan's tables.
   settings: Settings,
 }
 
-pub fn open(database: Path, text: Str, settings: Settings) -> Search {
+pub fn with_open<E>(database: Path, text: Str, settings: Settings, use: fn(Search) fails E) {
   asked = query.parse(text)
   var names: List<Text> = [asked.table_name]
   if asked.join is some(join) { names.push(join.table_name) }
 
   (tables, files) = store.open_tables(database, names)
-  Search { database, text, plan: plan.make(asked, tables), files, settings }
+  use(Search { database, text, plan: plan.make(asked, tables), files, settings })
+}
+
+// Returns a search of the same open tables for all the choices that meet other conditions.
+pub fn Search.unpruned_with(self, conditions: [Condition]) -> Search {
+  Search {
+    ..self,
+    plan: Plan { ..@plan, conditions },
+    settings: Settings { ..@settings, prunes: false, is_verbose: false },
+  }
 }
 
 pub fn Search.note(self, message: Str) {
