@@ -125,7 +125,12 @@ pub fn tidy(folder: Path) {
 fn change<E>(folder: Path, may_be_new: Bool, apply: fn(edit Catalog) fails E) {
   if not io.exists(folder) { fail no_database() }
   _lock = io.lock("{folder}/")
-  var catalog = if may_be_new and is_unused(folder) { Catalog {} } else { read_catalog(folder) }
+  is_new = may_be_new and not io.exists("{folder}/catalog")
+  if is_new and not is_unused(folder) {
+    fail Refused { message: "a new database needs an empty folder" }
+  }
+
+  var catalog = if is_new { Catalog {} } else { read_catalog(folder) }
   remove_unused_files(folder, catalog)  // The last change may have been interrupted.
 
   apply(edit catalog)

@@ -40,7 +40,8 @@ test "a bad request for a table is refused" with scenarios {
 test "a folder with other files isn't taken over" with scenarios {
   with_table(() => {
     write_file("mine/7.rows", "precious")
-    expect run_command("mine create t a:text") == refusal("there's no database in that folder")
+    expect run_command("mine create t a:text") == refusal("a new database needs an empty folder")
+    expect run_command("mine clean") == refusal("there's no database in that folder")
     expect files_in("mine") == ["7.rows"]
   })
 }
