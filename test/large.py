@@ -1,0 +1,92 @@
+#!/usr/bin/env python3
+"""Runs the built program on large tables, with real kills and real concurrent processes."""
+import os
+import random
+import signal
+import subprocess
+
+PROGRAM = os.environ["PROGRAM"]
+HARBORS, MOORINGS, LOADS = 50_000, 400_000, 4
+QUERY = """select id, mooring from harbors join moorings on id = harbor where depth >= 200
+           skyline of fee min, distance min, depth max, shelter max"""
+
+
+def run(*arguments):
+    return subprocess.run([PROGRAM, "db", *arguments], check=True, stdout=subprocess.PIPE).stdout
+
+
+def start(*arguments, **options):
+    return subprocess.Popen([PROGRAM, "db", *arguments], **options)
+
+
+def write_csv(path, header, rows):
+    with open(path, "w") as file:
+        file.write(header + "\n")
+        file.writelines(",".join(map(str, row)) + "\n" for row in rows)
+
+
+def unbeaten(choices):
+    """Each choice is its costs and its label. Sorted by total cost, a winner precedes its losers."""
+    found = []
+    for costs, label in sorted(choices, key=lambda choice: sum(choice[0])):
+        a, b, c, d = costs
+        if not any(w[0] <= a and w[1] <= b and w[2] <= c and w[3] <= d and w != costs for w, _ in found):
+            found.append((costs, label))
+    return sorted(label for _, label in found)
+
+
+def pairs(printed):
+    return sorted(tuple(map(int, line.split(b","))) for line in printed.splitlines()[1:])
+
+
+rng = random.Random(1)
+harbors = [(i, rng.randrange(900), rng.randrange(500)) for i in range(HARBORS)]
+moorings = [(i, rng.randrange(HARBORS), rng.randrange(900), rng.randrange(99)) for i in range(MOORINGS)]
+expected = unbeaten(
+    ((*harbors[harbor][1:], -depth, -shelter), (harbor, mooring))
+    for mooring, harbor, depth, shelter in moorings
+    if depth >= 200
+)
+
+run("create", "harbors", "id:number", "fee:number", "distance:number")
+run("create", "moorings", "mooring:number", "harbor:number", "depth:number", "shelter:number")
+write_csv("harbors.csv", "id,fee,distance", harbors)
+run("load", "harbors", "harbors.csv")
+
+# Loads that run at once all arrive whole.
+for part in range(LOADS):
+    write_csv(f"{part}.csv", "mooring,harbor,depth,shelter", moorings[part::LOADS])
+loads = [start("load", "moorings", f"{part}.csv") for part in range(LOADS)]
+assert [load.wait() for load in loads] == [0] * LOADS
+assert f"moorings ({MOORINGS:,} rows)".encode() in run("tables")
+
+# Runs of one query take turns, and every way of running it prints the same.
+ways = [[], ["--strategy=presort", "--window=50"], ["--strategy=passes", "--window=20"], ["--no-prune", "--buffer=999"]]
+queries = [start("query", QUERY, *way, stdout=subprocess.PIPE) for way in ways]
+answers = [query.communicate()[0] for query in queries]
+assert [query.returncode for query in queries] == [0] * len(ways)
+assert pairs(answers[0]) == expected and len(set(answers)) == 1
+
+# Every pair gets a reason, and the unbeaten ones are the answer.
+reasons = run("why", QUERY, "id >= 0").splitlines()
+assert len(reasons) == MOORINGS
+assert sum(reason.endswith(b": unbeaten") for reason in reasons) == len(expected)
+
+# A query that's killed in its third pass or later resumes. It has over a hundred passes to make.
+doomed = start("query", QUERY, "-v", "--strategy=presort", "--window=1", stderr=subprocess.PIPE)
+next(line for line in doomed.stderr if line.startswith(b"pass 3 "))
+doomed.send_signal(signal.SIGSTOP)
+cleaned = run("clean")
+doomed.kill()
+doomed.wait()
+assert cleaned == b"discarded 0 unfinished queries\n", "it was still running"
+resumed = subprocess.run([PROGRAM, "db", "query", QUERY, "-v"], check=True, capture_output=True)
+assert resumed.stderr.startswith(b"resuming after pass ") and resumed.stdout == answers[0]
+assert os.listdir("db/checkpoints") == []
+
+# Far more exact ties than the window holds are all kept.
+write_csv("ties.csv", "n,fee", ((i, 300) for i in range(200_000)))
+run("create", "ties", "n:number", "fee:number")
+run("load", "ties", "ties.csv")
+with open("ties.csv", "rb") as ties:
+    assert run("query", "select * from ties skyline of fee min", "--window=10") == ties.read()
