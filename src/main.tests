@@ -83,6 +83,17 @@ test "a join compares pairs of rows, after the conditions" with scenarios {
   })
 }
 
+test "a join on several text columns needs each to be equal, and not blank" with scenarios {
+  with_harbors(() => {
+    _ = output("db create a island:text bay:text fee:number")
+    _ = output("db create b island:text bay:text depth:number")
+    _ = output("db load a -", "island,bay,fee\nab,c,3\na,bc,1\nx,,1\n07,c,1\n")
+    _ = output("db load b -", "island,bay,depth\nab,c,2\nab,d,9\nx,,9\n7,c,9\n")
+    text = "select * from a join b on a.island = b.island and b.bay = a.bay skyline of fee min, depth max"
+    expect output("db query '{text}'") == "a.island,a.bay,fee,b.island,b.bay,depth\nab,c,3,ab,c,2\n"
+  })
+}
+
 test "a row is pruned only for a suitable row with its own join key" with scenarios {
   with_harbors(() => {
     // The anchorage of the unknown harbor 9 has the best shelter of all, and prunes nothing.
@@ -138,6 +149,9 @@ test "a bad query is refused" with scenarios {
     expect run_command("db query 'select *'") == refusal("line 1, column 9: expected from")
     expect run_command("db query 'select * from h skyline of a min'")
       == refusal("there's no table called h")
+    expect run_command(
+      "db query 'select * from harbors join harbors on id = id skyline of fee min'"
+    ) == refusal("a table can't be joined to itself")
     expect run_command("db query {cheap_and_near} --window 0").exit_code == 2
   })
 }

@@ -55,4 +55,5 @@ test holds {
   "depth != 1"      => false
   "depth = depth"   => false
   "m.name != 'x'"   => false
+  "'x' != m.name"   => false
 }
