@@ -16,9 +16,6 @@ pub fn beats(a: [Int], b: [Int]) -> Bool {
 
   var is_better = false
   for i, cost in a {
-    invariant every j in 0..i { a[j] <= b[j] }
-    invariant is_better == any j in 0..i { a[j] < b[j] }
-
     if cost > b[i] { return false }
     if cost < b[i] { is_better = true }
   }

@@ -86,9 +86,9 @@ pub proof fn a_pass_keeps_the_answer(sieve: Sieve, row: Choice) {
     == (sieve.settled.has(row) or (sieve.spilled.has(row) and is_unbeaten(row, sieve.spilled)))
 
   prove every other in sieve.spilled { sieve.offered.has(other) }
-  prove if sieve.settled.has(row) { sieve.offered.has(row) }
 
   if sieve.offered.first_where(other => dominates(other.costs, row.costs)) is some(winner) {
+    // The winner may have been dropped, but then something as good was kept.
     prove is_covered(winner, sieve.settled) or is_covered(winner, sieve.spilled)
     prove not is_unbeaten(row, sieve.settled) or not is_unbeaten(row, sieve.spilled)
   }

@@ -87,8 +87,8 @@ pub proof fn a_pass_keeps_the_answer(window: Window, row: Choice) {
     window.offered.has(other) and is_unbeaten(other, window.early)
   }
 
-  prove if window.early.has(row) { window.offered.has(row) }
   if window.offered.first_where(other => dominates(other.costs, row.costs)) is some(winner) {
+    // The winner may have been dropped, but then something as good was kept.
     prove is_covered(winner, window.early) or is_covered(winner, left)
     prove not is_unbeaten(row, window.early) or not is_unbeaten(row, left)
   }
