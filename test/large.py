@@ -71,9 +71,11 @@ assert pairs(answers[0]) == expected and len(set(answers)) == 1
 reasons = run("why", QUERY, "id >= 0").splitlines()
 assert len(reasons) == MOORINGS
 assert sum(reason.endswith(b": unbeaten") for reason in reasons) == len(expected)
+assert len(expected) > 100
 
-# A query that's killed in its third pass or later resumes. It has over a hundred passes to make.
-doomed = start("query", QUERY, "-v", "--strategy=presort", "--window=1", stderr=subprocess.PIPE)
+# A query that's killed in its third pass or later resumes. It has over a hundred passes to make, and
+# their lines don't fit in the pipe, so it can't finish first.
+doomed = start("query", QUERY, "-v", "--strategy=presort", "--window=1", stderr=subprocess.PIPE, bufsize=0, pipesize=4096)
 next(line for line in doomed.stderr if line.startswith(b"pass 3 "))
 doomed.send_signal(signal.SIGSTOP)
 cleaned = run("clean")
