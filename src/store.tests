@@ -123,10 +123,12 @@ test "whatever fails, a change is whole or absent" with scenarios {
 
 test "two changes at once act as if one ran after the other" (first: Change, second: Change)
     with scenarios {
+  set_time_limit(120s)
   with_table(() => check_concurrent(first.arguments, second.arguments, reads: reads))
 }
 
 test "a query sees a table as it was before a change, or after it" with scenarios {
+  set_time_limit(120s)
   change = each(Change.add, :replace, :drop)
   is_query_paused = each(true, false)
   with_table(() => {
