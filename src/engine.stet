@@ -5,6 +5,7 @@ import ./pass { Method, Output }
 import ./row_file { Damaged, RowFile }
 import ./search { Search, Settings }
 import ./sorter
+import ./store { Table }
 import ./workspace { Checkpoint, Workspace }
 
 // The run has made as many passes as it was allowed, and the same query will resume from there.
@@ -12,6 +13,11 @@ pub data Paused { passes: Int, left: Int }
 
 // Returns the unbeaten choices, in the order that their rows were loaded.
 pub fn answer(search: Search) -> RowFile<Choice> {
+  // No pass builds on work that was done on other tables, and new work is marked with these.
+  claim before Workspace.input_after(_, latest) { is_from(latest, search.plan.tables) }
+  claim before Workspace.output_after(_, latest) { is_from(latest, search.plan.tables) }
+  claim before Workspace.save(_, checkpoint, _, _) { checkpoint.tables == search.plan.tables }
+
   work = workspace.enter(search.database, search.text)
   resumed = resume(search, work) catch Damaged(damaged) {
     // A checkpoint only saves time, and the tables still have all that went into it.
@@ -28,6 +34,10 @@ pub fn answer(search: Search) -> RowFile<Choice> {
 
   work.discard()
   rows
+}
+
+spec fn is_from(latest: Checkpoint?, tables: [Table]) -> Bool {
+  if latest is some(saved) { saved.tables == tables } else { true }
 }
 
 // Returns none if there's nothing to resume.

@@ -95,6 +95,8 @@ fn Workspace.remove_all_but(self, kept: [Text]) {
 
 // Returns none unless there's a checkpoint that was made from just these tables.
 pub fn Workspace.checkpoint(self, tables: [Table]) -> Checkpoint? {
+  claim if succeeds and result is some(found) { found.tables == tables }
+
   saved = try record_file.load<Checkpoint>("{@folder}/checkpoint")
   if saved.tables == tables { saved } else { none }
 }

@@ -57,6 +57,31 @@ test "a checkpoint isn't used once its table has changed" with scenarios {
   })
 }
 
+test "a paused join starts again once either of its tables has changed" with scenarios {
+  joined = "db query 'select x, y, z from points join heights on x = at skyline of x min, y min, z min' --window 2"
+  with_points(() => {
+    _ = output("db create heights at:number z:number")
+    _ = output("db load heights -", "at,z\n1,1\n2,1\n4,1\n")
+    expect run_command("{joined} --max-passes 1").exit_code == 4
+
+    (change, rows, expected) = each(
+      ("points -", "x,y\n1,0\n", "1,0,1\n"),
+      ("heights -", "at,z\n1,0\n", "1,5,0\n2,4,1\n4,2,1\n"),
+      ("heights - --replace", "at,z\n1,0\n2,1\n4,1\n", "1,5,0\n2,4,1\n4,2,1\n"),
+    )
+    _ = output("db load {change}", rows)
+    expect output(joined) == "x,y,z\n{expected}"
+  })
+}
+
+test "a paused query's work isn't used by another query of the same table" with scenarios {
+  with_points(() => {
+    pause()
+    expect output("db query 'select * from points skyline of x max, y max'") == "x,y\n9,9\n"
+    expect output(query) == answer
+  })
+}
+
 test "a damaged or missing work file only costs the work" with scenarios {
   with_points(() => {
     pause()
