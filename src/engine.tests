@@ -1,7 +1,7 @@
 import server/scenarios { run_command }
 import ./helpers { output }
 import ./main
-import ./model { Measures, Rule, Trip, crowded_trip }
+import ./model { Trip, crowded_trip }
 import ./search { Strategy }
 
 type Room = Int where 1 <= it <= 5
@@ -24,13 +24,8 @@ test "the answer is the model's" (trip: Trip, tuning: Tuning) with scenarios {
   check_against_model(trip, tuning)
 }
 
-test "the answer is the model's on crowded tables" (
-  seed: u64,
-  rule: Rule,
-  measures: Measures,
-  tuning: Tuning,
-) with scenarios {
-  check_against_model(crowded_trip(seed, rule, measures), tuning)
+test "the answer is the model's on crowded tables" (seed: u64, tuning: Tuning) with scenarios {
+  check_against_model(crowded_trip(seed), tuning)
 }
 
 // Returns the method of each pass, for rows in which x and y pull against each other, or don't.

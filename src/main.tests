@@ -120,6 +120,21 @@ test "a row isn't pruned for one that a condition across the join may rule out" 
   })
 }
 
+test "a row isn't pruned for one that a later condition, or one on text, may rule out"
+    with scenarios {
+  with_harbors(() => {
+    _ = output("db create ports id:number a:number b:number open:text")
+    _ = output("db create piers port:number x:number y:number side:text depth:number")
+    _ = output("db load ports -", "id,a,b,open\n1,5,5,north\n")
+    _ = output("db load piers -", "port,x,y,side,depth\n1,1,9,north,4\n1,1,1,south,3\n")
+
+    source = each("ports join piers", "piers join ports")
+    conditions = each("x <= a and y <= b", "b >= y and a >= x", "side != open", "open < side")
+    text = "select depth from {source} on id = port where {conditions} skyline of depth max"
+    expect output("db query '{text}'") == "depth\n3\n"
+  })
+}
+
 test "why names what ruled out or beat a choice, even a pruned one" with scenarios {
   with_harbors(() => {
     expect output("db why {berths("where depth >= 2")} 'id <= 2'") == """

@@ -3,36 +3,68 @@
 import random
 import ./helpers { output }
 
+// In a text column, a value stands for one of `words`, which are in the order of their bytes.
 pub type Value = Int where -1 <= it <= 2
 
-pub data Harbor { id: Value?, fee: Value?, distance: Value, channel: Value? }
-pub data Mooring { harbor: Value?, depth: Value?, shelter: Value }
+const words: List<Text> = ["South", "no", "north", "öst"]
 
-pub table Rule   | text: Str {
-  no_rule        | "1 = 1"
-  affordable     | "fee <= 1"
-  not_too_deep   | "depth < 2"
-  within_channel | "depth <= channel"
-  apart          | "fee != shelter and distance > -1"
+// Each table has three number columns and then two text columns. The first of each can be a key.
+pub type Cells = [Value?; 5]
+
+const harbor_columns: List<Text> = ["id", "fee", "channel", "bay", "open"]
+const mooring_columns: List<Text> = ["harbor", "depth", "shelter", "cove", "side"]
+const first_text = 3
+
+table Kind | first: Int | count: Int {
+  number   | 0          | 3
+  text     | 3          | 2
 }
 
-pub table Measures | text: Str {
-  all_four         | "depth max, fee min, shelter max, distance min"
-  one_each         | "fee min, depth max"
-  harbor_only      | "fee max, distance min"
-  mooring_only     | "shelter min, depth max"
+type Place = Int where 0 <= it <= 2
+
+// A column is given by its place among those of the kind that's being compared.
+type Term = harbor(Place) | mooring(Place) | constant(Value)
+
+table Sign | symbol: Str {
+  at_most  | "<="
+  at_least | ">="
+  unequal  | "!="
+  less     | "<"
+  greater  | ">"
+  equal    | "="
 }
 
-pub data Trip { harbors: List<Harbor>, moorings: List<Mooring>, rule: Rule, measures: Measures }
+data Rule { kind: Kind, first: Term, sign: Sign, second: Term }
+data Measure { is_of_harbor: Bool, place: Place, is_max: Bool }
+
+table Source | text: Str                              | keys: List<Int> {
+  by_number  | "harbors join moorings on id = harbor" | [0]
+  by_text    | "harbors join moorings on cove = bay"  | [3]
+  by_both    | "harbors join moorings on bay = cove and id = harbor" | [0, 3]
+  one_table  | "berths"                               | [0]
+}
+
+type Rules = List<Rule> where it.size <= 3
+type Measures = List<Measure> where 1 <= it.size <= 4
+
+pub data Trip {
+  harbors: List<Cells>,
+  moorings: List<Cells>,
+  source: Source,
+  rules: Rules,
+  measures: Measures,
+}
 
 // A joined pair of rows, with their numbers from 1.
-pub data Berth { numbers: (Int, Int), harbor: Harbor, mooring: Mooring }
+pub data Berth { numbers: (Int, Int), harbor: Cells, mooring: Cells }
+
+pub fn Trip.is_joined(self) -> Bool { @source is not :one_table }
 
 pub fn Trip.berths(self) -> List<Berth> {
   var berths = List<Berth>()
   for i, harbor in @harbors {
     for j, mooring in @moorings {
-      if harbor.id is not none and harbor.id == mooring.harbor {
+      if @source.keys.all(key => harbor[key] is not none and harbor[key] == mooring[key]) {
         berths.push(Berth { numbers: (i + 1, j + 1), harbor, mooring })
       }
     }
@@ -41,38 +73,51 @@ pub fn Trip.berths(self) -> List<Berth> {
   berths
 }
 
-pub fn Trip.suits(self, berth: Berth) -> Bool {
-  (harbor, mooring) = (berth.harbor, berth.mooring)
-  match @rule {
-    :no_rule => true
-    :affordable => harbor.fee is some(fee) and fee <= 1
-    :not_too_deep => mooring.depth is some(depth) and depth < 2
-    :within_channel =>
-      mooring.depth is some(depth) and harbor.channel is some(channel) and depth <= channel
-    :apart => harbor.fee is some(fee) and fee != mooring.shelter and harbor.distance > -1
+fn Kind.position(self, place: Place) -> Int { @first + place % @count }
+
+fn Term.value(self, kind: Kind, berth: Berth) -> Value? {
+  match self {
+    :harbor(place) => berth.harbor[kind.position(place)]
+    :mooring(place) => berth.mooring[kind.position(place)]
+    :constant(value) => value
   }
+}
+
+fn Rule.allows(self, berth: Berth) -> Bool {
+  first = @first.value(@kind, berth) else return false
+  second = @second.value(@kind, berth) else return false
+  match @sign {
+    :at_most => first <= second
+    :at_least => first >= second
+    :unequal => first != second
+    :less => first < second
+    :greater => first > second
+    :equal => first == second
+  }
+}
+
+// Returns the rules that it breaks, as they're written.
+pub fn Trip.broken_rules(self, berth: Berth) -> List<Text> {
+  @rules.filter(rule => not rule.allows(berth)).map(rule => rule.text())
+}
+
+fn Measure.term(self) -> Term {
+  if @is_of_harbor { :harbor(@place) } else { :mooring(@place) }
 }
 
 // Higher is better.
-fn Trip.merits(self, berth: Berth) -> List<Int> {
-  (harbor, mooring) = (berth.harbor, berth.mooring)
-  depth = mooring.depth else -99
-  cheapness = -(harbor.fee else 99)
-  match @measures {
-    :all_four => [depth, cheapness, mooring.shelter, -harbor.distance]
-    :one_each => [cheapness, depth]
-    :harbor_only => [harbor.fee else -99, -harbor.distance]
-    :mooring_only => [-mooring.shelter, depth]
-  }
+fn Measure.merit(self, berth: Berth) -> Int {
+  value = @term().value(:number, berth) else return -99
+  if @is_max { value } else { -value }
 }
 
 pub fn Trip.prefers(self, winner: Berth, loser: Berth) -> Bool {
-  (high, low) = (@merits(winner), @merits(loser))
-  high != low and List.filled_by(high.size, i => high[i] >= low[i]).all(holds => holds)
+  @measures.all(measure => measure.merit(winner) >= measure.merit(loser))
+    and @measures.any(measure => measure.merit(winner) > measure.merit(loser))
 }
 
 pub fn Trip.unbeaten(self) -> List<Berth> {
-  suitable = @berths().filter(berth => @suits(berth))
+  suitable = @berths().filter(berth => @rules.all(rule => rule.allows(berth)))
   suitable.filter(berth => not suitable.any(other => @prefers(other, berth)))
 }
 
@@ -80,52 +125,124 @@ pub fn Trip.expected_csv(self) -> Text {
   "h,m\n" + @unbeaten().map(berth => "{berth.numbers.0},{berth.numbers.1}\n").join("")
 }
 
+fn Term.text(self, kind: Kind) -> Text {
+  match self {
+    :harbor(place) => harbor_columns[kind.position(place)]
+    :mooring(place) => mooring_columns[kind.position(place)]
+    :constant(value) => if kind is :text { "'{words[value + 1]}'" } else { "{value}" }
+  }
+}
+
+fn Rule.text(self) -> Text { "{@first.text(@kind)} {@sign.symbol} {@second.text(@kind)}" }
+
+fn Measure.text(self) -> Text {
+  "{@term().text(:number)} {if @is_max { "max" } else { "min" }}"
+}
+
 // This is quoted for a command line.
 pub fn Trip.query(self) -> Text {
-  "'select h, m from harbors join moorings on id = harbor where {@rule.text} skyline of {@measures.text}'"
+  conditions = if @rules.is_empty() {
+    ""
+  } else {
+    "where {@rules.map(rule => rule.text()).join(" and ")}"
+  }
+
+  measures = @measures.map(measure => measure.text()).join(", ")
+  "\"select h, m from {@source.text} {conditions} skyline of {measures}\""
 }
 
-fn cell(value: Value?) -> Text {
-  if value is some(known) { "{known}" } else { "" }
+// Every third row spells its numbers another way.
+fn csv_cells(row_number: Int, cells: Cells) -> Text {
+  var line = "{row_number}"
+  for position, cell in cells {
+    line.add(",")
+    value = cell else continue
+    line.add(
+      if position >= first_text {
+        words[value + 1]
+      } else if row_number % 3 == 0 {
+        "{value}.0"
+      } else {
+        "{value}"
+      }
+    )
+  }
+
+  line
 }
 
+fn declarations(row_column: Str, columns: [Text]) -> List<Text> {
+  var declared: List<Text> = ["{row_column}:number"]
+  for position, name in columns {
+    declared.push("{name}:{if position >= first_text { "text" } else { "number" }}")
+  }
+
+  declared
+}
+
+fn load_table(name: Str, declared: [Text], lines: [Text]) {
+  header = declared.map(each => Text(each.cut(':').0)).join(",")
+  _ = output("db create {name} {declared.join(" ")}")
+  _ = output("db load {name} -", "{header}\n{lines.map(line => "{line}\n").join("")}")
+}
+
+// For a query of one table, this loads the pairs that a join would have made.
 pub fn Trip.load(self) {
-  var harbors = "h,id,fee,distance,channel\n", moorings = "m,harbor,depth,shelter\n"
-  for i, each in @harbors {
-    harbors.add("{i + 1},{cell(each.id)},{cell(each.fee)},{each.distance},{cell(each.channel)}\n")
+  (left, right) = (declarations("h", harbor_columns), declarations("m", mooring_columns))
+  if @is_joined() {
+    load_table("harbors", left, List.filled_by(@harbors.size, i => csv_cells(i + 1, @harbors[i])))
+    load_table(
+      "moorings",
+      right,
+      List.filled_by(@moorings.size, i => csv_cells(i + 1, @moorings[i])),
+    )
+  } else {
+    load_table("berths", left + right, @berths().map(berth => {
+      "{csv_cells(berth.numbers.0, berth.harbor)},{csv_cells(berth.numbers.1, berth.mooring)}"
+    }))
   }
-
-  for i, each in @moorings {
-    moorings.add("{i + 1},{cell(each.harbor)},{cell(each.depth)},{each.shelter}\n")
-  }
-
-  _ = output("db create harbors h:number id:number fee:number distance:number channel:number")
-  _ = output("db create moorings m:number harbor:number depth:number shelter:number")
-  _ = output("db load harbors -", harbors)
-  _ = output("db load moorings -", moorings)
 }
 
 // Generated lists are mostly short, so this makes a trip with enough rows to need several passes.
-pub fn crowded_trip(seed: u64, rule: Rule, measures: Measures) -> Trip {
+// Most of its rules compare one table with the other, since those are the hardest on pruning.
+pub fn crowded_trip(seed: u64) -> Trip {
   var rng = random.new(seed)
-  harbors = List.filled_by(12, _ => Harbor {
-    id: draw_or_blank(edit rng),
-    fee: draw_or_blank(edit rng),
-    distance: draw(edit rng),
-    channel: draw_or_blank(edit rng),
-  })
-
-  moorings = List.filled_by(20, _ => Mooring {
-    harbor: draw_or_blank(edit rng),
-    depth: draw_or_blank(edit rng),
-    shelter: draw(edit rng),
-  })
-
-  Trip { harbors, moorings, rule, measures }
+  Trip {
+    harbors: List.filled_by(12, _ => draw_cells(edit rng)),
+    moorings: List.filled_by(20, _ => draw_cells(edit rng)),
+    source: Source.all[rng.below(4)],
+    rules: List.filled_by(rng.below(4), _ => draw_rule(edit rng)),
+    measures: List.filled_by(1 + rng.below(4), _ => Measure {
+      is_of_harbor: rng.below(2) == 0,
+      place: rng.below(3),
+      is_max: rng.below(2) == 0,
+    }),
+  }
 }
 
-fn draw(edit rng: random.Rng) -> Value { rng.below(4) - 1 }
+fn draw_cells(edit rng: random.Rng) -> Cells {
+  var cells: Cells = [none; 5]
+  for edit cell in cells {
+    if rng.below(8) != 0 { cell = rng.below(4) - 1 }
+  }
 
-fn draw_or_blank(edit rng: random.Rng) -> Value? {
-  if rng.below(8) == 0 { none } else { draw(edit rng) }
+  cells
+}
+
+fn draw_rule(edit rng: random.Rng) -> Rule {
+  (first, second) = match rng.below(3) {
+    0 => (Term.harbor(rng.below(3)), Term.mooring(rng.below(3)))
+    1 => (Term.mooring(rng.below(3)), Term.harbor(rng.below(3)))
+    else => (draw_term(edit rng), draw_term(edit rng))
+  }
+
+  Rule { kind: Kind.all[rng.below(2)], first, sign: Sign.all[rng.below(6)], second }
+}
+
+fn draw_term(edit rng: random.Rng) -> Term {
+  match rng.below(3) {
+    0 => :harbor(rng.below(3))
+    1 => :mooring(rng.below(3))
+    else => :constant(rng.below(4) - 1)
+  }
 }

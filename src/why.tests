@@ -1,33 +1,52 @@
-import server/scenarios
-import ./helpers { output }
+import server/scenarios { run_command }
+import ./helpers { output, refusal }
 import ./main
-import ./model { Berth, Measures, Rule, Trip, crowded_trip }
+import ./model { Berth, Trip, crowded_trip }
 
-fn described(berth: Berth) -> Text {
+fn described(trip: Trip, berths: [Berth], berth: Berth) -> Text {
   (harbor, mooring) = berth.numbers
-  "{harbor}, {mooring} [harbors {harbor}, moorings {mooring}]"
+  if trip.is_joined() {
+    return "{harbor}, {mooring} [harbors {harbor}, moorings {mooring}]"
+  }
+
+  position = berths.find(berth) else panic("it's one of them")
+  "{harbor}, {mooring} [berths {position + 1}]"
 }
 
-fn expected_start(trip: Trip, unbeaten: [Berth], berth: Berth) -> Text {
-  if not trip.suits(berth) { return "{described(berth)}: ruled out by " }
-  if unbeaten.has(berth) { return "{described(berth)}: unbeaten" }
+// The margins that a choice is beaten by are left out.
+fn expected_reason(trip: Trip, berths: [Berth], unbeaten: [Berth], berth: Berth) -> Text {
+  broken = trip.broken_rules(berth)
+  if not broken.is_empty() { return "ruled out by {broken.join(" and ")}" }
+  if unbeaten.has(berth) { return "unbeaten" }
   winner = unbeaten.first_where(other => trip.prefers(other, berth)) else panic("it has a winner")
-  "{described(berth)}: beaten by {described(winner)} on "
+  "beaten by {described(trip, berths, winner)}"
 }
 
 type Room = Int where 1 <= it <= 8
 
-test "every choice gets the model's reason" (seed: u64, rule: Rule, measures: Measures, room: Room)
-    with scenarios {
-  trip = crowded_trip(seed, rule, measures)
+test "every choice gets the model's reason" (seed: u64, room: Room) with scenarios {
+  trip = crowded_trip(seed)
   (berths, unbeaten) = (trip.berths(), trip.unbeaten())
   scenarios.run(main.main, autostart: false, () => {
     trip.load()
-    printed = output("db why {trip.query()} 'h > 0' --window {room} --buffer {room}")
+    command = "db why {trip.query()} 'h > 0' --window {room} --buffer {room}"
+    if berths.is_empty() {
+      hint = if trip.is_joined() {
+        " (a row with no partner in the join isn't a choice)"
+      } else {
+        ""
+      }
+
+      expect run_command(command) == refusal("no choice has h > 0{hint}")
+      return
+    }
+
+    printed = output(command)
     lines = printed.lines()
     expect lines.size == berths.size
     for i, berth in berths {
-      expect lines[i].starts_with(expected_start(trip, unbeaten, berth))
+      expect lines[i].cut_text(" on ").0
+        == "{described(trip, berths, berth)}: {expected_reason(trip, berths, unbeaten, berth)}"
     }
   })
 }

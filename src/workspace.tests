@@ -4,7 +4,7 @@ import server/scenarios {
 }
 import ./helpers { files_in, output }
 import ./main
-import ./model { Measures, Rule, crowded_trip }
+import ./model { crowded_trip }
 import ./search { Strategy }
 
 const points = "x,y\n1,5\n2,4\n9,9\n5,2\n3,3\n4,2\n5,1\n3,3\n"
@@ -141,13 +141,8 @@ test "clean leaves a running query alone" with scenarios {
 type Room = Int where 1 <= it <= 3
 type Runs = List<(Strategy, Room)> where it.size <= 5
 
-test "a query can change its settings at every checkpoint" (
-  seed: u64,
-  rule: Rule,
-  measures: Measures,
-  runs: Runs,
-) with scenarios {
-  trip = crowded_trip(seed, rule, measures)
+test "a query can change its settings at every checkpoint" (seed: u64, runs: Runs) with scenarios {
+  trip = crowded_trip(seed)
   scenarios.run(main.main, autostart: false, () => {
     trip.load()
     for (strategy, window) in runs {
