@@ -4,6 +4,7 @@ import ./number
 import ./query { Comparison, Goal, Name, Query }
 import ./schema { Kind, Refused }
 import ./store { Table }
+import ./suitability { meets, mentions, mentions_side, number_in }
 
 pub type Side = left | right
 
@@ -133,7 +134,14 @@ pub fn Field.ordinal(self, row: Choice) -> number.Ordinal? {
   number.ordinal(cell) else panic("numbers are checked when they're loaded")
 }
 
-pub fn Measure.cost(self, row: Choice) -> Int { cost_of(@field.ordinal(row), @goal) }
+pub fn Measure.cost(self, row: Choice) -> Int {
+  claim result == match number_in(row, :field(@field)) {
+    some(value) => if @goal is :min { value } else { -value }
+    none => Int.max_value()
+  }
+
+  cost_of(@field.ordinal(row), @goal)
+}
 
 fn cost_of(value: number.Ordinal?, goal: Goal) -> Int {
   known = value else return Int.max_value()
@@ -148,6 +156,10 @@ pub proof fn better_costs_less(low: number.Ordinal, high: number.Ordinal, goal: 
 }
 
 pub fn Condition.fields_on(self, side: Side) -> List<Field> {
+  claim every field: Field {
+    result.has(field) == (field.side == side and mentions(self, field))
+  }
+
   [@first, @second].filter_map(term => if term is :field(field) and field.side == side {
     field
   } else {
@@ -155,10 +167,16 @@ pub fn Condition.fields_on(self, side: Side) -> List<Field> {
   })
 }
 
-pub fn Condition.reads(self, side: Side) -> Bool { not @fields_on(side).is_empty() }
+pub fn Condition.reads(self, side: Side) -> Bool {
+  claim result == mentions_side(self, side)
+
+  not @fields_on(side).is_empty()
+}
 
 // A blank cell fails every condition.
 pub fn Condition.holds(self, row: Choice) -> Bool {
+  claim result == meets(row, self)
+
   if @first.kind() is :number {
     compare(
       @first.known_ordinal(row) else return false,

@@ -1,0 +1,67 @@
+// What it means for a choice to meet a hard condition. Only claims use this, and it shares nothing
+// with the code that tests conditions but `number.ordinal`.
+import ./choice { Choice }
+import ./number
+import ./plan { Condition, Field, Side, Term }
+import ./query { Comparison }
+
+pub spec fn meets_all(row: Choice, conditions: [Condition]) -> Bool {
+  every condition in conditions { meets(row, condition) }
+}
+
+// Both sides have to be known, so a blank cell fails even `!=`.
+pub spec fn meets(row: Choice, condition: Condition) -> Bool {
+  if condition.first is :number(_) | :field(Field { kind: :number, .. }) {
+    number_in(row, condition.first) is some(a)
+      and number_in(row, condition.second) is some(b)
+      and allows(condition.comparison, a < b, a == b)
+  } else {
+    text_in(row, condition.first) is some(a)
+      and text_in(row, condition.second) is some(b)
+      and allows(condition.comparison, a < b, a == b)
+  }
+}
+
+spec fn allows(comparison: Comparison, is_less: Bool, is_equal: Bool) -> Bool {
+  if is_equal {
+    comparison is :equal | :at_most | :at_least
+  } else if is_less {
+    comparison is :unequal | :at_most | :less
+  } else {
+    comparison is :unequal | :at_least | :greater
+  }
+}
+
+pub spec fn number_in(row: Choice, term: Term) -> Int? {
+  match term {
+    :field(field) => try number.ordinal(try filled_cell(row, field))
+    :number(ordinal) => ordinal
+    :text(_) => none
+  }
+}
+
+pub spec fn text_in(row: Choice, term: Term) -> Text? {
+  match term {
+    :field(field) => filled_cell(row, field)
+    :number(_) => none
+    :text(text) => text
+  }
+}
+
+pub spec fn filled_cell(row: Choice, field: Field) -> Text? {
+  cell = try cells_on(row, field.side).get(field.position)
+  if cell.size == 0 { none } else { cell }
+}
+
+pub spec fn cells_on(row: Choice, side: Side) -> [Text] {
+  if side is :left { row.cells.0 } else { row.cells.1 }
+}
+
+pub spec fn mentions(condition: Condition, field: Field) -> Bool {
+  condition.first == :field(field) or condition.second == :field(field)
+}
+
+pub spec fn mentions_side(condition: Condition, side: Side) -> Bool {
+  (condition.first is :field(first) and first.side == side)
+    or (condition.second is :field(second) and second.side == side)
+}
