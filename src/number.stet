@@ -15,10 +15,17 @@ pub const description = "a number of up to 17 digits, such as 2.5"
 
 // Returns none if the text isn't a number, or is one that would have to be rounded.
 pub fn ordinal(text: Str) -> Ordinal? {
+  claim never panics
+  claim terminates
+
   written = try decimal.split(text)
   var mantissa = 0, digits = 0, leading_zeros = 0
   for part in [written.whole, written.fraction] {
+    invariant has_digits(mantissa, digits)
+
     for byte in part.bytes {
+      invariant has_digits(mantissa, digits)
+
       if digits == 0 and byte == '0' {
         leading_zeros += 1
       } else if digits < max_digits {
@@ -31,11 +38,20 @@ pub fn ordinal(text: Str) -> Ordinal? {
   }
 
   if digits == 0 { return 0 }
-  for _ in digits..max_digits { mantissa *= 10 }
+  for filled in digits..max_digits {
+    invariant has_digits(mantissa, filled)
+
+    mantissa *= 10
+  }
 
   exponent = written.exponent + written.whole.size - leading_zeros - 1
   if exponent.abs() > max_exponent { return none }
 
   magnitude = (exponent + max_exponent) * ordinals_per_exponent + (mantissa - least_mantissa) + 1
   if written.is_negative { -magnitude } else { magnitude }
+}
+
+spec fn has_digits(mantissa: Int, digits: Int) -> Bool {
+  if digits == 0 { return mantissa == 0 }
+  1 <= digits <= max_digits and 10.power(digits - 1) <= mantissa < 10.power(digits)
 }

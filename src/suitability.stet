@@ -32,6 +32,15 @@ spec fn allows(comparison: Comparison, is_less: Bool, is_equal: Bool) -> Bool {
   }
 }
 
+// Both cells are known, and hold the same number or the same text.
+pub spec fn is_same_value(a: Choice, a_field: Field, b: Choice, b_field: Field) -> Bool {
+  match a_field.kind {
+    :number =>
+      number_in(a, :field(a_field)) is some(value) and number_in(b, :field(b_field)) == value
+    :text => filled_cell(a, a_field) is some(value) and filled_cell(b, b_field) == value
+  }
+}
+
 pub spec fn number_in(row: Choice, term: Term) -> Int? {
   match term {
     :field(field) => try number.ordinal(try filled_cell(row, field))

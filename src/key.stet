@@ -1,0 +1,130 @@
+// Some of a row's values as bytes, which are the same for two rows just when their values are.
+import ./choice { Choice }
+import ./plan { Field }
+import ./suitability { filled_cell, is_same_value, number_in }
+
+const text_start: u8 = 0xff  // UTF-8 never has this byte.
+
+// Returns none if a cell is blank.
+pub fn encode(fields: [Field], row: Choice) -> List<u8>? {
+  claim (result is not none) == has_values(row, fields)
+  claim if result is some(encoded) { encoded == encoding(fields, row) }
+
+  var encoded = List<u8>()
+  for at, field in fields {
+    invariant has_values(row, fields[..at]) and encoded == encoding(fields[..at], row)
+
+    if field.cell(row).is_empty() { return none }
+    match field.kind {
+      :number => encoded.put_be64(u64.wrap(try field.ordinal(row)))
+      :text => {
+        encoded.push(text_start)
+        encoded.extend(field.cell(row))
+      }
+    }
+  }
+
+  encoded
+}
+
+pub spec fn has_values(row: Choice, fields: [Field]) -> Bool {
+  every field in fields { is_same_value(row, field, row, field) }
+}
+
+pub spec fn encoding(fields: [Field], row: Choice) -> [u8] {
+  last = fields.last() else return []
+  encoding(fields[..fields.size - 1], row) + piece(last, row)
+}
+
+spec fn piece(field: Field, row: Choice) -> [u8] {
+  match field.kind {
+    :number => u64.wrap(number_in(row, :field(field)) else 0).be_bytes()
+    :text => [text_start] + (filled_cell(row, field) else "").bytes
+  }
+}
+
+// Spelling doesn't matter, and no value runs into its neighbor.
+pub proof fn same_bytes_mean_same_values(
+  a: Choice,
+  a_fields: [Field],
+  b: Choice,
+  b_fields: [Field],
+) {
+  require has_values(a, a_fields), has_values(b, b_fields), a_fields.size == b_fields.size
+  require every i in 0..a_fields.size { a_fields[i].kind == b_fields[i].kind }
+
+  claim (encoding(a_fields, a) == encoding(b_fields, b))
+    == every i in 0..a_fields.size { is_same_value(a, a_fields[i], b, b_fields[i]) }
+  decreases a_fields.size
+
+  if a_fields.size > 0 {
+    spec last = a_fields.size - 1
+    spec a_start = encoding(a_fields[..last], a)
+    spec b_start = encoding(b_fields[..last], b)
+    last_values_line_up(a_start, a, a_fields[last], b_start, b, b_fields[last])
+    same_bytes_mean_same_values(a, a_fields[..last], b, b_fields[..last])
+    prove encoding(a_fields, a) == a_start + piece(a_fields[last], a)
+    prove encoding(b_fields, b) == b_start + piece(b_fields[last], b)
+    prove every i in 0..last {
+      a_fields[..last][i] == a_fields[i] and b_fields[..last][i] == b_fields[i]
+    }
+  }
+}
+
+proof fn last_values_line_up(
+  a_start: [u8],
+  a: Choice,
+  a_field: Field,
+  b_start: [u8],
+  b: Choice,
+  b_field: Field,
+) {
+  require a_field.kind == b_field.kind
+  require is_same_value(a, a_field, a, a_field), is_same_value(b, b_field, b, b_field)
+
+  claim (a_start + piece(a_field, a) == b_start + piece(b_field, b))
+    == (a_start == b_start and is_same_value(a, a_field, b, b_field))
+
+  if a_field.kind is :text {
+    last_texts_line_up(
+      a_start,
+      (filled_cell(a, a_field) else "").bytes,
+      b_start,
+      (filled_cell(b, b_field) else "").bytes,
+    )
+  } else {
+    last_numbers_line_up(
+      a_start,
+      number_in(a, :field(a_field)) else 0,
+      b_start,
+      number_in(b, :field(b_field)) else 0,
+    )
+  }
+}
+
+proof fn last_numbers_line_up(a_start: [u8], a: Int, b_start: [u8], b: Int) {
+  require -(1 << 63) <= a < 1 << 63, -(1 << 63) <= b < 1 << 63
+
+  claim if a_start + u64.wrap(a).be_bytes() == b_start + u64.wrap(b).be_bytes() {
+    a_start == b_start and a == b
+  }
+}
+
+proof fn last_texts_line_up(a_start: [u8], a: [u8], b_start: [u8], b: [u8]) {
+  require is_utf8(a), is_utf8(b)
+
+  claim if a_start + ([text_start] + a) == b_start + ([text_start] + b) {
+    a_start == b_start and a == b
+  }
+
+  no_text_has_the_marker(a)
+  no_text_has_the_marker(b)
+  prove (a_start + ([text_start] + a))[a_start.size] == text_start
+  prove (b_start + ([text_start] + b))[b_start.size] == text_start
+}
+
+proof fn no_text_has_the_marker(text: [u8]) {
+  require is_utf8(text)
+
+  claim every byte in text { byte != text_start }
+}

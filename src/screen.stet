@@ -1,0 +1,103 @@
+// What a query asks of one table's rows before any join, and of a pair of rows after it.
+import ./choice { Choice }
+import ./join { Half, combine }
+import ./key
+import ./plan { Condition, Field, Measure, Plan, Side }
+import ./suitability { cells_on, filled_cell, meets, meets_all, mentions, mentions_side, number_in }
+
+pub type Screen {
+  pub readonly plan: ProofOnly<Plan>,
+  pub readonly side: Side,
+  conditions: List<Condition>,
+  measures: List<Measure>,
+  key_fields: List<Field>,
+  compared_fields: List<Field>,
+}
+  claim every condition: Condition {
+    @conditions.has(condition)
+      == (@plan.conditions.has(condition) and not mentions_side(condition, other_side(@side)))
+  }
+  claim @measures == @plan.measures.filter(measure => measure.field.side == @side)
+  claim @key_fields == @plan.keys.map(pair => if @side is :left { pair.0 } else { pair.1 })
+
+  // These are all of this table's columns that any condition compares with the other table.
+  claim every field: Field {
+    @compared_fields.has(field) == (field.side == @side and is_compared(@plan, field))
+  }
+
+spec fn other_side(side: Side) -> Side {
+  if side is :left { :right } else { :left }
+}
+
+spec fn crosses(condition: Condition) -> Bool {
+  mentions_side(condition, :left) and mentions_side(condition, :right)
+}
+
+spec fn is_compared(plan: Plan, field: Field) -> Bool {
+  any condition in plan.conditions { crosses(condition) and mentions(condition, field) }
+}
+
+// The row meets every condition that can be tested without the other table.
+pub spec fn suits_alone(row: Choice, plan: Plan, side: Side) -> Bool {
+  every condition in plan.conditions {
+    mentions_side(condition, other_side(side)) or meets(row, condition)
+  }
+}
+
+pub fn Screen.new(plan: Plan, side: Side) -> Screen {
+  claim result.plan == plan and result.side == side
+
+  Screen {
+    plan: proof_only(plan),
+    side,
+    conditions: plan.conditions.filter(condition => not condition.reads(side.other())),
+    measures: plan.measures.filter(measure => measure.field.side == side),
+    key_fields: plan.keys.map(pair => if side is :left { pair.0 } else { pair.1 }),
+    compared_fields: pair_conditions(plan).flat_map(condition => condition.fields_on(side)),
+  }
+}
+
+// These can only be tested after the join.
+pub fn pair_conditions(plan: Plan) -> List<Condition> {
+  claim every condition: Condition {
+    result.has(condition) == (plan.conditions.has(condition) and crosses(condition))
+  }
+
+  plan.conditions.filter(condition => condition.reads(:left) and condition.reads(:right))
+}
+
+pub fn Screen.admits(self, row: Choice) -> Bool {
+  claim result == suits_alone(row, @plan, @side)
+
+  @conditions.all(condition => condition.holds(row))
+}
+
+pub fn Screen.costs(self, row: Choice) -> List<Int> {
+  claim result == @plan.measures
+    .filter(measure => measure.field.side == @side)
+    .map(measure => measure.cost(row))
+
+  @measures.map(measure => measure.cost(row))
+}
+
+// Returns none if a blank keeps the row out of every suitable pair.
+pub fn Screen.half(self, take row: Choice) -> Half? {
+  claim (result is not none) == @has_values(old row)
+  claim if result is some(half) { half.row == old row and @describes(half) }
+
+  Half {
+    key: try key.encode(@key_fields, row),
+    compared: try key.encode(@compared_fields, row),
+    row,
+  }
+}
+
+pub spec fn Screen.has_values(self, row: Choice) -> Bool {
+  key.has_values(row, @key_fields) and key.has_values(row, @compared_fields)
+}
+
+pub spec fn Screen.describes(self, half: Half) -> Bool {
+  @has_values(half.row)
+    and half.key == key.encoding(@key_fields, half.row)
+    and half.compared == key.encoding(@compared_fields, half.row)
+}
