@@ -18,6 +18,8 @@ pub Half is Bytes
 data Partners { held: List<Choice>, spilled: RowFile<Choice>? }
 
 pub fn combine(left: Choice, right: Choice) -> Choice {
+  claim result.cells.0 == left.cells.0 and result.cells.1 == right.cells.1
+
   Choice {
     costs: left.costs + right.costs,
     origin: (left.origin.0, right.origin.1),

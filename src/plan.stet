@@ -14,7 +14,10 @@ pub fn Side.other(self) -> Side {
 
 pub data Field { side: Side, position: Int, kind: Kind, label: Text }
 pub data Measure { field: Field, goal: Goal }
+
 pub data Condition { first: Term, comparison: Comparison, second: Term, written: Text }
+  where first.kind() == second.kind()
+
 pub type Term = field(Field) | number(Int) | text(Text)
 
 pub data Plan {
@@ -24,6 +27,9 @@ pub data Plan {
   conditions: List<Condition>,
   measures: List<Measure>,
 }
+  where every pair in keys {
+    pair.0.side is :left and pair.1.side is :right and pair.0.kind == pair.1.kind
+  }
 
 // `tables` are the ones that the query names, in its order.
 pub fn make(asked: Query, tables: [Table]) -> Plan {
@@ -113,7 +119,7 @@ fn mixed_kinds(written: Str) -> Refused {
   Refused { message: "{written} compares text with a number" }
 }
 
-fn Term.kind(self) -> Kind {
+pub fn Term.kind(self) -> Kind {
   match self {
     :field(field) => field.kind
     :number(_) => :number

@@ -1,9 +1,13 @@
 // What a query asks of one table's rows before any join, and of a pair of rows after it.
+part proofs/screen
+
 import ./choice { Choice }
-import ./join { Half, combine }
+import ./join { Half }
 import ./key
 import ./plan { Condition, Field, Measure, Plan, Side }
-import ./suitability { cells_on, filled_cell, meets, meets_all, mentions, mentions_side, number_in }
+import ./suitability {
+  cells_on, is_candidate, is_joined, is_same_value, meets, meets_all, mentions, mentions_side,
+}
 
 pub type Screen {
   pub readonly plan: ProofOnly<Plan>,
@@ -42,6 +46,11 @@ pub spec fn suits_alone(row: Choice, plan: Plan, side: Side) -> Bool {
   every condition in plan.conditions {
     mentions_side(condition, other_side(side)) or meets(row, condition)
   }
+}
+
+// The pair meets every condition that compares one table with the other.
+pub spec fn suits_together(pair: Choice, plan: Plan) -> Bool {
+  every condition in plan.conditions { not crosses(condition) or meets(pair, condition) }
 }
 
 pub fn Screen.new(plan: Plan, side: Side) -> Screen {

@@ -2,8 +2,17 @@
 // with the code that tests conditions but `number.ordinal`.
 import ./choice { Choice }
 import ./number
-import ./plan { Condition, Field, Side, Term }
+import ./plan { Condition, Field, Plan, Side, Term }
 import ./query { Comparison }
+
+// A pair of rows can be in the answer to a join just when this is true.
+pub spec fn is_candidate(pair: Choice, plan: Plan) -> Bool {
+  is_joined(pair, plan) and meets_all(pair, plan.conditions)
+}
+
+pub spec fn is_joined(pair: Choice, plan: Plan) -> Bool {
+  every key in plan.keys { is_same_value(pair, key.0, pair, key.1) }
+}
 
 pub spec fn meets_all(row: Choice, conditions: [Condition]) -> Bool {
   every condition in conditions { meets(row, condition) }
