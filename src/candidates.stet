@@ -3,11 +3,13 @@ import ./choice { Choice }
 import ./join { Half }
 import ./pruner { Pruner }
 import ./row_file { RowFile }
-import ./screen { Screen, pair_conditions }
+import ./screen { Screen, pair_conditions, suits_alone }
 import ./search { Search }
 import ./sorter
 
 pub fn for_each<E>(search: Search, visit: fn(take Choice) fails E) {
+  claim before sorted_halves(_, screen) { screen.plan == search.plan }
+
   if search.files.size == 1 {
     return each_suitable(search, Screen.new(search.plan, :left), visit)
   }
@@ -50,6 +52,12 @@ fn each_suitable<E>(search: Search, screen: Screen, visit: fn(take Choice) fails
 
 // Returns one table's suitable rows, sorted for the join, without those that can be pruned.
 fn sorted_halves(search: Search, screen: Screen) -> RowFile<Half> {
+  // Conditions come first, so only a suitable row can be a rival. Its key and compared values are
+  // the screen's, as `a_rival_makes_a_suitable_pair` needs.
+  claim before sorter.Sorter<Half>.add(_, half) {
+    suits_alone(half.row, screen.plan, screen.side) and screen.describes(half)
+  }
+
   var sorting = sorter.new<Half>(search.database, search.settings.buffer)
   each_suitable(search, screen, row => {
     if screen.half(row) is some(half) { sorting.add(half) }

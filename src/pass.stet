@@ -3,9 +3,11 @@ import ./candidates
 import ./choice { Choice }
 import ./ranking { Sampler }
 import ./row_file { RowFile, Writer }
+import ./screen { suits_together }
 import ./search { Search }
 import ./sieve { Sieve }
 import ./sorter { Sorter }
+import ./suitability { meets_all }
 import ./window { Window }
 
 pub type Input = tables | left_over(carried: List<Choice>, spilled: RowFile<Choice>)
@@ -48,8 +50,18 @@ pub fn run(search: Search, method: Method, input: Input, edit output: Output) ->
 }
 
 fn each_row<E>(search: Search, input: Input, visit: fn(take Choice) fails E) {
+  // A choice that fails a condition never gets into a pass. In a join, each half was screened by
+  // its own table's conditions before it was sorted.
+  claim before enter_candidate(row, _) {
+    if search.files.size == 1 {
+      meets_all(row, search.plan.conditions)
+    } else {
+      suits_together(row, search.plan)
+    }
+  }
+
   match input {
-    :tables => candidates.for_each(search, visit)
+    :tables => candidates.for_each(search, row => enter_candidate(row, visit))
     :left_over(carried, spilled) => {
       // The carried rows go first, since they haven't yet had their chance to beat the others.
       for row in carried { visit(row) }
@@ -57,6 +69,9 @@ fn each_row<E>(search: Search, input: Input, visit: fn(take Choice) fails E) {
     }
   }
 }
+
+// This only gives the claim above a call to name.
+fn enter_candidate<E>(take row: Choice, visit: fn(take Choice) fails E) { visit(row) }
 
 fn each_row_sorted<E>(
   search: Search,

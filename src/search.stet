@@ -24,6 +24,8 @@ pub data Search {
   files: [RowFile<store.Row>],  // There's one for each of the plan's tables.
   settings: Settings,
 }
+  where files.size == 2
+    or (files.size == 1 and plan.conditions.all(condition => not condition.reads(:right)))
 
 pub fn with_open<E>(database: Path, text: Str, settings: Settings, use: fn(Search) fails E) {
   asked = query.parse(text)
