@@ -23,6 +23,20 @@ pub fn beats(a: [Int], b: [Int]) -> Bool {
   is_better
 }
 
+// Whether either beats the other. It has no early exit, which makes it as quick as one `beats`.
+pub fn has_winner(a: [Int], b: [Int]) -> Bool {
+  require a.size == b.size
+  claim result == (dominates(a, b) or dominates(b, a))
+
+  var is_better = false, is_worse = false
+  for i, cost in a {
+    if cost < b[i] { is_better = true }
+    if cost > b[i] { is_worse = true }
+  }
+
+  is_better != is_worse
+}
+
 // An exact tie is never knocked out by its twin, and two rows never knock each other out.
 pub proof fn nothing_is_lost_in_a_tie(a: [Int], b: [Int]) {
   claim if a == b { not dominates(a, b) }

@@ -42,6 +42,7 @@ pub fn run(search: Search, method: Method, input: Input, edit output: Output) ->
         :beaten => {}
         :settled => output.settled.add(row)
         :spill => output.spill.add(row)
+        :out_of_order => panic("a sorted pass is given its rows in presorted order")
       }
     })
   }

@@ -2,10 +2,12 @@
 //
 // A row that nothing has beaten on arrival is settled at once, and the window only has to remember
 // its costs. Exact ties share a place in the window, so any number of them take a single pass.
+//
+// The order isn't taken on trust. A row that beats one that's already settled is reported.
 import ./choice { Capacity, Choice, is_covered, is_unbeaten }
-import ./dominance { beats, dominates }
+import ./dominance { beats, dominates, has_winner }
 
-pub type Verdict = beaten | settled | spill
+pub type Verdict = beaten | settled | spill | out_of_order
 
 pub type Sieve {
   pub readonly capacity: Capacity,
@@ -31,9 +33,10 @@ pub type Sieve {
     }
   }
 
-  claim if is_presorted(@offered) {
-    every row in @settled { is_unbeaten(row, @offered) }
-  }
+  claim every row in @settled { is_unbeaten(row, @offered) }
+
+  // What's spilled needs no second sort.
+  claim if is_presorted(@offered) { is_presorted(@spilled) }
 
   // The next pass needs neither the settled rows nor the dropped ones to judge what's left.
   claim every row in @spilled { is_unbeaten(row, @settled) }
@@ -52,17 +55,28 @@ pub fn Sieve.new(capacity: Capacity) -> Sieve {
 }
 
 pub fn Sieve.offer(edit self, row: Choice) -> Verdict {
-  claim @offered == old @offered + [row]
+  claim @offered == if result is :out_of_order { old @offered } else { old @offered + [row] }
+  claim if is_presorted(old @offered + [row]) { result is not :out_of_order }
   claim @settled == if result is :settled { old @settled + [row] } else { old @settled }
   claim @spilled == if result is :spill { old @spilled + [row] } else { old @spilled }
+
+  rival = @held.find_where(costs => has_winner(costs, row.costs))
+  if rival is some(at) and beats(row.costs, @held[at]) { return :out_of_order }
 
   @offered = proof_only(@offered + [row])
   prove every other in @offered {
     if is_unbeaten(other, @offered) { is_unbeaten(other, old @offered) }
   }
 
-  prove if is_presorted(@offered) { is_presorted(old @offered) }
-  if @held.any(costs => beats(costs, row.costs)) {
+  prove if is_presorted(@offered) {
+    is_presorted(old @offered)
+      and every earlier in @spilled { not dominates(row.costs, earlier.costs) }
+  }
+
+  if rival is some(at) {
+    prove dominates(@held[at], row.costs)
+    prove not is_unbeaten(row, @settled)
+    prove every other in @settled { @offered.has(other) }
     prove not is_unbeaten(row, @offered)
     return :beaten
   }
@@ -80,8 +94,6 @@ pub fn Sieve.offer(edit self, row: Choice) -> Verdict {
 
 // The unbeaten rows of a pass's input are its settled rows and the unbeaten rows of what it spills.
 pub proof fn a_pass_keeps_the_answer(sieve: Sieve, row: Choice) {
-  require is_presorted(sieve.offered)
-
   claim (sieve.offered.has(row) and is_unbeaten(row, sieve.offered))
     == (sieve.settled.has(row) or (sieve.spilled.has(row) and is_unbeaten(row, sieve.spilled)))
 

@@ -24,6 +24,7 @@ fn settle_all(points: [(Cost, Cost)], capacity: Capacity) -> (List<Int>, Int) {
         :beaten => {}
         :settled => settled.push(row.origin.0)
         :spill => spilled.push(row)
+        :out_of_order => panic("they were just sorted")
       }
     }
 
@@ -45,6 +46,13 @@ test "presorted passes settle exactly the unbeaten rows, a full window at a time
 
   distinct_count = Set.of(expected.map(i => points[i])).size
   expect settle_all(points, capacity) == (expected, distinct_count.ceil_div(capacity))
+}
+
+test "a row that comes after one that it beats is reported, even if the window is full" {
+  var sieve = Sieve.new(each(2, 3))
+  arrivals: List<List<Int>> = [[0, 4], [3, 3], [2, 3]]
+  verdicts = arrivals.map(costs => sieve.offer(Choice { costs, origin: (0, 0), cells: ([], []) }))
+  expect verdicts == [:settled, :settled, :out_of_order]
 }
 
 test "more ties than the window or the sample holds take one pass" {
