@@ -24,3 +24,15 @@ pub spec fn is_unbeaten(row: Choice, rows: [Choice]) -> Bool {
 pub spec fn is_covered(row: Choice, rows: [Choice]) -> Bool {
   any other in rows { is_no_worse(other.costs, row.costs) }
 }
+
+// How many times this row is in the answer for these rows. Every copy of an unbeaten row is.
+pub spec fn count_in_answer(row: Choice, rows: [Choice]) -> Int {
+  if is_unbeaten(row, rows) { rows.count_of(row) } else { 0 }
+}
+
+// The answer for the rows that a pass is given is what it settles, plus the answer for what's left.
+pub spec fn keeps_the_answer(given: [Choice], settled: [Choice], left: [Choice]) -> Bool {
+  every row: Choice {
+    count_in_answer(row, given) == settled.count_of(row) + count_in_answer(row, left)
+  }
+}

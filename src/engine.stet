@@ -64,7 +64,7 @@ fn run_passes(search: Search, work: Workspace, take start: Checkpoint?) -> RowFi
       tables: search.plan.tables,
       passes: (latest?.passes else 0) + 1,
       method,
-      judged,
+      judged: judged.count,
       settled: settled_rows.extent,
       spilled: spilled_rows.extent,
       carried,

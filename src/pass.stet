@@ -1,14 +1,14 @@
 // One pass over the rows that are still to be judged, by any of the three methods.
 import ./candidates
-import ./choice { Choice }
+import ./choice { Choice, keeps_the_answer }
 import ./ranking { Sampler }
 import ./row_file { RowFile, Writer }
 import ./screen { suits_together }
 import ./search { Search }
-import ./sieve { Sieve }
+import ./sieve { Sieve, a_sieve_keeps_every_copy }
 import ./sorter { Sorter }
 import ./suitability { meets_all }
-import ./window { Window }
+import ./window { Window, a_window_keeps_every_copy }
 
 pub type Input = tables | left_over(carried: List<Choice>, spilled: RowFile<Choice>)
 
@@ -22,32 +22,81 @@ pub fn Output.abandon(take self) {
   (take @settled).abandon()
 }
 
-// Returns the number of rows that it was given.
-pub fn run(search: Search, method: Method, input: Input, edit output: Output) -> Int {
-  var judged = 0
-  if method is :window {
-    var window = Window.new(search.settings.window)
-    each_row(search, input, row => {
-      judged += 1
-      if window.offer(row) is some(overflow) { output.spill.add(overflow) }
-    })
+pub spec fn Output.is_new(self) -> Bool {
+  @settled.added.size == 0 and @spill.added.size == 0 and @carried.size == 0
+}
 
-    for row in window.early { output.settled.add(row) }
-    output.carried = window.late
-  } else {
-    var sieve = Sieve.new(search.settings.window)
-    each_row_sorted(search, method, input, row => {
-      judged += 1
-      match sieve.offer(row) {
-        :beaten => {}
-        :settled => output.settled.add(row)
-        :spill => output.spill.add(row)
-        :out_of_order => panic("a sorted pass is given its rows in presorted order")
-      }
-    })
+pub spec fn Output.left(self) -> [Choice] { @carried + @spill.added }
+
+// The rows that a pass was given.
+pub type Judged { pub readonly count: Int, pub readonly rows: ProofOnly<List<Choice>> }
+  claim @count == @rows.size
+
+pub fn run(search: Search, method: Method, input: Input, edit output: Output) -> Judged {
+  proved require output.is_new()
+  claim if succeeds { is_handed_on(result, old output, output) }
+
+  match method {
+    :window => through_window(search, input, edit output)
+    :presort | :sorted => through_sieve(search, method, input, edit output)
+  }
+}
+
+pub spec fn is_handed_on(judged: Judged, start: Output, end: Output) -> Bool {
+  keeps_the_answer(judged.rows, end.settled.added, end.left())
+    and (end.left().size == 0 or end.left().size < judged.count)
+    and end.settled.extent.rows == start.settled.extent.rows + end.settled.added.size
+    and end.spill.extent.rows == start.spill.extent.rows + end.spill.added.size
+}
+
+fn through_window(search: Search, input: Input, edit output: Output) -> Judged {
+  proved require output.is_new()
+  claim if succeeds { is_handed_on(result, old output, output) }
+
+  var window = Window.new(search.settings.window), count = 0
+  each_row(search, input, row => {
+    invariant count == window.offered.size and output.spill.added == window.spilled
+    invariant output.spill.extent.rows == old output.spill.extent.rows + output.spill.added.size
+
+    count += 1
+    if window.offer(row) is some(overflow) { output.spill.add(overflow) }
+  })
+
+  for at, row in window.early {
+    invariant output.settled.added == window.early[..at]
+    invariant output.settled.extent.rows == old output.settled.extent.rows + at
+
+    output.settled.add(row)
   }
 
-  judged
+  proof a_window_keeps_every_copy(window)
+  output.carried = window.late
+  Judged { count, rows: window.offered }
+}
+
+fn through_sieve(search: Search, method: Method, input: Input, edit output: Output) -> Judged {
+  proved require output.is_new()
+  claim if succeeds { is_handed_on(result, old output, output) }
+
+  var sieve = Sieve.new(search.settings.window), count = 0
+  each_row_sorted(search, method, input, row => {
+    invariant count == sieve.offered.size
+    invariant output.settled.added == sieve.settled and output.spill.added == sieve.spilled
+    invariant output.settled.extent.rows
+      == old output.settled.extent.rows + output.settled.added.size
+    invariant output.spill.extent.rows == old output.spill.extent.rows + output.spill.added.size
+
+    count += 1
+    match sieve.offer(row) {
+      :beaten => {}
+      :settled => output.settled.add(row)
+      :spill => output.spill.add(row)
+      :out_of_order => panic("a sorted pass is given its rows in presorted order")
+    }
+  })
+
+  proof a_sieve_keeps_every_copy(sieve)
+  Judged { count, rows: sieve.offered }
 }
 
 fn each_row<E>(search: Search, input: Input, visit: fn(take Choice) fails E) {

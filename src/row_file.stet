@@ -66,10 +66,18 @@ fn Reader.read_block(edit self) {
   @done.checksum = checksum
 }
 
-pub type Writer<T> { file: io.File, start: Size = 0, extent: Extent, block: List<u8> = [] }
+pub type Writer<T> {
+  file: io.File,
+  start: Size = 0,
+  pub readonly extent: Extent,
+  block: List<u8> = [],
+  pub readonly added: ProofOnly<List<T>> = proof_only([]),
+}
 
 // Continues a file from the end of its extent. With an empty extent, this starts a new file.
 pub fn extend<T>(path: Path, extent: Extent) -> Writer<T> {
+  claim if succeeds { result.extent == extent and result.added.size == 0 }
+
   file = io.open_to_write(path, durable: false)
   if file.size() < extent.bytes { fail Damaged { file_name: file.name } }
   file.resize(extent.bytes)
@@ -82,6 +90,11 @@ pub fn scratch<T>(folder: Path) -> Writer<T> {
 }
 
 pub fn Writer.add<T: Bytes<Anywhere>>(edit self, row: T) {
+  claim if succeeds {
+    identical(@added, old @added + [row]) and @extent.rows == old @extent.rows + 1
+  }
+
+  @added = proof_only(@added + [row])
   bytes.encode_to(row, edit @block)
   @extent.rows += 1
   if @block.size >= block_bytes { @write_block() }

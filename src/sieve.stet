@@ -4,7 +4,7 @@
 // its costs. Exact ties share a place in the window, so any number of them take a single pass.
 //
 // The order isn't taken on trust. A row that beats one that's already settled is reported.
-import ./choice { Capacity, Choice, is_covered, is_unbeaten }
+import ./choice { Capacity, Choice, count_in_answer, is_covered, is_unbeaten, keeps_the_answer }
 import ./dominance { beats, dominates, has_winner }
 
 pub type Verdict = beaten | settled | spill | out_of_order
@@ -17,6 +17,7 @@ pub type Sieve {
   pub readonly spilled: ProofOnly<List<Choice>> = proof_only([]),
 }
   claim @held.size <= @capacity and @held.size <= @settled.size
+  claim @settled.size + @spilled.size <= @offered.size
   claim if @spilled.size > 0 { @held.size == @capacity }
   claim every costs in @held {
     any row in @settled { row.costs == costs }
@@ -81,12 +82,20 @@ pub fn Sieve.offer(edit self, row: Choice) -> Verdict {
     return :beaten
   }
 
+  // Nothing settled beats it or is beaten by it.
+  prove every other in @settled {
+    not dominates(other.costs, row.costs) and not dominates(row.costs, other.costs)
+  }
+
   is_tie = @held.last() == row.costs
   if not is_tie and @held.size == @capacity {
     @spilled = proof_only(@spilled + [row])
     return :spill
   }
 
+  // Nor does an earlier row beat it, since that would be covered by a settled or a spilled one.
+  prove is_unbeaten(row, @spilled)
+  prove is_unbeaten(row, old @offered)
   if not is_tie { @held.push(row.costs) }
   @settled = proof_only(@settled + [row])
   :settled
@@ -103,5 +112,17 @@ pub proof fn a_pass_keeps_the_answer(sieve: Sieve, row: Choice) {
     // The winner may have been dropped, but then something as good was kept.
     prove is_covered(winner, sieve.settled) or is_covered(winner, sieve.spilled)
     prove not is_unbeaten(row, sieve.settled) or not is_unbeaten(row, sieve.spilled)
+  }
+}
+
+// The same goes for the number of copies of each row.
+pub proof fn a_sieve_keeps_every_copy(sieve: Sieve) {
+  claim keeps_the_answer(sieve.offered, sieve.settled, sieve.spilled)
+
+  prove every row: Choice {
+    count_in_answer(row, sieve.offered)
+      == sieve.settled.count_of(row) + count_in_answer(row, sieve.spilled)
+  } by {
+    a_pass_keeps_the_answer(sieve, row)
   }
 }

@@ -3,7 +3,7 @@
 // A row that enters the window before anything has been spilled is compared with every other row
 // that matters, so if it's still there at the end, it's settled as unbeaten. A row that enters
 // later has missed some spilled rows, and has to go into the next pass along with them.
-import ./choice { Choice, Capacity, is_covered, is_unbeaten }
+import ./choice { Choice, Capacity, count_in_answer, is_covered, is_unbeaten, keeps_the_answer }
 import ./dominance { beats, dominates }
 
 pub type Window {
@@ -91,5 +91,17 @@ pub proof fn a_pass_keeps_the_answer(window: Window, row: Choice) {
     // The winner may have been dropped, but then something as good was kept.
     prove is_covered(winner, window.early) or is_covered(winner, left)
     prove not is_unbeaten(row, window.early) or not is_unbeaten(row, left)
+  }
+}
+
+// The same goes for the number of copies of each row.
+pub proof fn a_window_keeps_every_copy(window: Window) {
+  claim keeps_the_answer(window.offered, window.early, window.late + window.spilled)
+
+  prove every row: Choice {
+    count_in_answer(row, window.offered)
+      == window.early.count_of(row) + count_in_answer(row, window.late + window.spilled)
+  } by {
+    a_pass_keeps_the_answer(window, row)
   }
 }
