@@ -16,7 +16,11 @@ pub data Extent { rows: Size = 0, bytes: Size = 0, checksum: u64 = 0 }
 
 pub data Damaged { file_name: Text }
 
-pub type RowFile<T> { file: io.File, pub readonly extent: Extent }
+pub type RowFile<T> {
+  file: io.File,
+  pub readonly extent: Extent,
+  pub readonly added: ProofOnly<List<T>> = proof_only([]),  // What its Writer put at its end.
+}
 
 pub fn open<T>(path: Path, extent: Extent) -> RowFile<T> {
   RowFile<T> { file: io.open(path), extent }
@@ -102,8 +106,12 @@ pub fn Writer.add<T: Bytes<Anywhere>>(edit self, row: T) {
 
 // The rows can then be read, but they don't survive a power cut until the file is synced.
 pub fn Writer.finish(take self) -> RowFile<T> {
+  claim if succeeds {
+    identical(result.added, old @added) and result.extent.rows == old @extent.rows
+  }
+
   if not @block.is_empty() { @write_block() }
-  RowFile<T> { file: take @file, extent: @extent }
+  RowFile<T> { file: take @file, extent: @extent, added: @added }
 }
 
 // Gives back the space that this writer has used.

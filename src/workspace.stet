@@ -104,6 +104,14 @@ pub fn Workspace.checkpoint(self, tables: [Table]) -> Checkpoint? {
 fn spill_name(pass_number: Int) -> Text { "spill-{pass_number}" }
 
 pub fn Workspace.input_after(self, latest: Checkpoint?) -> Input {
+  claim if succeeds {
+    match result {
+      :tables => latest is none
+      :left_over(carried, file) =>
+        latest is some(last) and carried == last.carried and file.extent == last.spilled
+    }
+  }
+
   saved = latest else return :tables
   spilled = row_file.open<Choice>("{@folder}/{spill_name(saved.passes)}", saved.spilled) catch e {
     if e.reason is :missing { fail Damaged { file_name: e.path } }
@@ -114,6 +122,12 @@ pub fn Workspace.input_after(self, latest: Checkpoint?) -> Input {
 }
 
 pub fn Workspace.output_after(self, latest: Checkpoint?) -> Output {
+  claim if succeeds {
+    result.is_new()
+      and result.settled.extent == (latest?.settled else Extent {})
+      and result.spill.extent == Extent {}
+  }
+
   Output {
     settled: row_file.extend<Choice>("{@folder}/settled", latest?.settled else Extent {}),
     spill: row_file.extend<Choice>(
