@@ -4,30 +4,69 @@
 // something that is, so a suitable choice that was left out always has a winner in the answer.
 import printf
 import ./candidates
-import ./choice { Choice }
+import ./choice { Choice, is_unbeaten }
 import ./dominance { beats, dominates }
 import ./engine
 import ./plan { Measure, Plan }
 import ./query
-import ./row_file { RowFile }
+import ./row_file { Reader, RowFile }
 import ./schema { Refused }
 import ./search { Search }
+import ./suitability { meets_all }
 
-type Inquiry { row: Choice, winner: Choice? = none }
-  claim if @winner is some(winner) { dominates(winner.costs, @row.costs) }
+type Finding = open | in_answer | beaten(Choice)
 
-// Returns true if this row is the winner.
+// What the rows of the answer have shown about one choice. A choice is known by its origin.
+type Inquiry {
+  row: Choice,
+  finding: Finding = :open,
+  shown: ProofOnly<List<Choice>> = proof_only([]),
+}
+  claim match @finding {
+    :beaten(winner) => @shown.has(winner) and dominates(winner.costs, @row.costs)
+    :in_answer => any other in @shown { other.origin == @row.origin }
+    :open => is_unbeaten(@row, @shown) and every other in @shown { other.origin != @row.origin }
+  }
+
+// Returns true if this row of the answer settles it.
 fn Inquiry.consider(edit self, unbeaten: Choice) -> Bool {
-  claim result == dominates(unbeaten.costs, @row.costs) and @row == old @row
-  claim @winner == if result { some(unbeaten) } else { old @winner }
+  claim @row == old @row and @shown == old @shown + [unbeaten]
+  claim result == (unbeaten.origin == @row.origin or dominates(unbeaten.costs, @row.costs))
+  claim if result { @finding is not :open } else { @finding == old @finding }
 
-  if not beats(unbeaten.costs, @row.costs) { return false }
-  @winner = unbeaten
+  @shown = proof_only(@shown + [unbeaten])
+  if beats(unbeaten.costs, @row.costs) {
+    @finding = :beaten(unbeaten)
+  } else if unbeaten.origin == @row.origin {
+    @finding = :in_answer
+  } else {
+    return false
+  }
+
   true
+}
+
+// So the inquiry into a suitable choice doesn't stay open, if the answer is right.
+pub proof fn a_beaten_row_has_a_winner_in_the_answer(row: Choice, rows: [Choice]) {
+  claim is_unbeaten(row, rows) or any winner in rows {
+    is_unbeaten(winner, rows) and dominates(winner.costs, row.costs)
+  }
+
+  decreases rows.count(other => dominates(other.costs, row.costs))
+
+  if rows.first_where(other => dominates(other.costs, row.costs)) is some(better) {
+    prove rows.count(other => dominates(other.costs, better.costs))
+      < rows.count(other => dominates(other.costs, row.costs))
+    a_beaten_row_has_a_winner_in_the_answer(better, rows)
+  }
 }
 
 // Prints a line for each choice that meets the conditions in `about`.
 pub fn explain<E>(search: Search, about: Str, print: fn(Str) fails E) {
+  claim before explain_batch(_, _, file, _) {
+    any engine.answer returned rows { rows.extent == file.extent }
+  }
+
   asked = matching_choices(search, about)
   answer = engine.answer(search)
 
@@ -68,6 +107,11 @@ fn matching_choices(search: Search, about: Str) -> RowFile<Choice> {
 }
 
 fn explain_batch<E>(plan: Plan, rows: [Choice], answer: RowFile<Choice>, print: fn(Str) fails E) {
+  // The answer is the only file that's read here.
+  claim before Inquiry.consider(_, unbeaten) {
+    last Reader<Choice>.next returned some(row) and row == unbeaten
+  }
+
   var inquiries = rows.map(row => Inquiry { row })
   var open =
     List.filled_by(rows.size, i => i).filter(i => failed_conditions(plan, rows[i]).is_empty())
@@ -79,16 +123,26 @@ fn explain_batch<E>(plan: Plan, rows: [Choice], answer: RowFile<Choice>, print: 
 }
 
 fn failed_conditions(plan: Plan, row: Choice) -> List<Text> {
+  claim result.is_empty() == meets_all(row, plan.conditions)
+
   plan.conditions.filter_map(each => if each.holds(row) { none } else { each.written })
 }
 
 fn verdict(plan: Plan, inquiry: Inquiry) -> Text {
+  claim (result == "unbeaten")
+    == (meets_all(inquiry.row, plan.conditions) and inquiry.finding is :in_answer)
+
   failed = failed_conditions(plan, inquiry.row)
   if not failed.is_empty() { return "ruled out by {failed.join(" and ")}" }
 
-  winner = inquiry.winner else return "unbeaten"
-  margins = plan.measures.filter_map(measure => margin(measure, winner, inquiry.row))
-  "beaten by {describe(plan, winner)} on {margins.join(", ")}"
+  match inquiry.finding {
+    :open => panic("a suitable choice is in the answer, or is beaten by one that is")
+    :in_answer => "unbeaten"
+    :beaten(winner) => {
+      margins = plan.measures.filter_map(measure => margin(measure, winner, inquiry.row))
+      "beaten by {describe(plan, winner)} on {margins.join(", ")}"
+    }
+  }
 }
 
 // Returns none if the two are level on this measure.

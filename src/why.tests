@@ -1,7 +1,11 @@
+import sim
+import tasks
 import server/scenarios { run_command }
+import ./choice { Choice }
 import ./helpers { output, refusal }
 import ./main
 import ./model { Berth, Trip, crowded_trip }
+import ./plan { Plan }
 
 fn described(trip: Trip, berths: [Berth], berth: Berth) -> Text {
   (harbor, mooring) = berth.numbers
@@ -49,4 +53,17 @@ test "every choice gets the model's reason" (seed: u64, room: Room) with scenari
         == "{described(trip, berths, berth)}: {expected_reason(trip, berths, unbeaten, berth)}"
     }
   })
+}
+
+fn tied_row(number: Int) -> Choice { Choice { costs: [1], origin: (number, 0), cells: ([], []) } }
+
+test "a choice that the answer has lost isn't called unbeaten, even if its twin is there" {
+  sim.allow_panics(1)
+  anything = Plan { tables: [], selected: [], keys: [], conditions: [], measures: [] }
+  var inquiry = Inquiry { row: tied_row(2) }
+  expect not inquiry.consider(tied_row(1))
+  expect tasks.isolated(() => verdict(anything, inquiry)) fails tasks.StopReport { .. }
+
+  expect inquiry.consider(tied_row(2))
+  expect verdict(anything, inquiry) == "unbeaten"
 }
