@@ -149,6 +149,14 @@ test "why names what ruled out or beat a choice, even a pruned one" with scenari
   })
 }
 
+test "why gives no margin on a number that's only spelled differently" with scenarios {
+  with_harbors(() => {
+    expect output(
+      "db why 'select name from harbors skyline of fee min, distance min, id max' 'id = 3'"
+    ) == "Möja [harbors 3]: beaten by Utö, norra [harbors 4] on id 4 vs 3\n"
+  })
+}
+
 test "why refuses a choice that doesn't exist" with scenarios {
   with_harbors(() => {
     expect run_command("db why {cheap_and_near} 'id = 8'") == refusal("no choice has id = 8")
@@ -168,6 +176,22 @@ test "a bad query is refused" with scenarios {
       "db query 'select * from harbors join harbors on id = id skyline of fee min'"
     ) == refusal("a table can't be joined to itself")
     expect run_command("db query {cheap_and_near} --window 0").exit_code == 2
+  })
+}
+
+test "a join gives no answer and no reason if either table is damaged or cut short" with scenarios {
+  with_harbors(() => {
+    path = each("db/1.rows", "db/2.rows")
+    var rows = read_file_bytes(path) else panic("it was just loaded")
+    match each(0, 1, 2) {
+      0 => rows[rows.size / 2] ^= 1
+      1 => rows.clear()
+      else => rows = List.filled(rows.size, u8(0))
+    }
+
+    write_file(path, rows)
+    expect run_command(each("db query {berths("")}", "db why {berths("")} 'id = 1'"))
+      == CommandResult { exit_code: 3, stderr: "skyline: {path} is damaged\n" }
   })
 }
 

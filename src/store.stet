@@ -47,6 +47,18 @@ pub fn tables(folder: Path) -> List<Table> { read_catalog(folder).tables }
 
 // Returns these tables as they were at one moment. Later changes don't affect the open files.
 pub fn open_tables(folder: Path, names: [Text]) -> (List<Table>, List<RowFile<Row>>) {
+  claim if succeeds {
+    any read_catalog returned seen {
+      every each in result.0 { seen.tables.has(each) }
+    }
+  }
+
+  claim if succeeds {
+    result.0.size == names.size and result.1.size == names.size and every i, name in names {
+      result.0[i].name == name and result.1[i].extent == result.0[i].extent
+    }
+  }
+
   loop {
     catalog = read_catalog(folder)
     found = names.map(name => catalog.tables[catalog.position(name)])
@@ -64,6 +76,8 @@ pub fn open_tables(folder: Path, names: [Text]) -> (List<Table>, List<RowFile<Ro
 
 // Makes the database too, if the folder is missing or empty.
 pub fn create_table(folder: Path, name: Str, columns: [Column]) {
+  claim before record_file.save { are_rows_durable(folder) }
+
   schema.check_name(name)
   io.make_folders(folder)
   change(folder, may_be_new: true, (edit catalog) => {
@@ -91,6 +105,8 @@ pub fn load<E>(
   replaces: Bool,
   fill: fn([Column], edit Writer<Row>) fails E,
 ) {
+  claim before record_file.save { are_rows_durable(folder) } except [fill]
+
   change(folder, may_be_new: false, (edit catalog) => {
     position = catalog.position(name)
     if replaces {
@@ -109,6 +125,12 @@ pub fn load<E>(
     rows.sync()
     target.extent = rows.extent
   })
+}
+
+// The rows that have been written, and the name of their file, would survive a power cut.
+spec fn are_rows_durable(folder: Path) -> Bool {
+  Writer.finish returned _
+    and after Writer.finish returned _ { io.File.sync returned _ and io.sync(folder) returned _ }
 }
 
 // Frees the space that interrupted changes have left.
@@ -147,6 +169,8 @@ fn is_unused(folder: Path) -> Bool {
 }
 
 fn remove_unused_files(folder: Path, catalog: Catalog) {
+  claim before io.remove { io.sync(folder) returned _ }
+
   for name in io.list_names(folder) {
     file_number = name.strip_suffix(".rows")?.parse_digits(10) else continue
     if not catalog.tables.any(each => each.file_number == file_number) {

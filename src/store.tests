@@ -23,6 +23,14 @@ test "tables are made, listed and dropped" with scenarios {
   })
 }
 
+test "a file's number isn't used again, since a query may be about to open it" with scenarios {
+  with_table(() => {
+    expect output("db drop harbors") == ""
+    expect output("db create harbors name:text fee:number") == ""
+    expect files_in("db") == ["2.rows", "catalog"]
+  })
+}
+
 test "a bad request for a table is refused" with scenarios {
   with_table(() => {
     expect run_command("db create harbors a:text")

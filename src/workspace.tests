@@ -82,6 +82,17 @@ test "a paused query's work isn't used by another query of the same table" with 
   })
 }
 
+test "nor is it used by a query that differs only inside its quotes" with scenarios {
+  with_points(() => {
+    _ = output("db create bays name:text x:number")
+    _ = output("db load bays -", "name,x\na b,1\na b,2\nA b,3\na  b,3\n")
+    start = "db query \"select x from bays where name ="
+    end = "skyline of x min, x max\" --window 1"
+    expect run_command("{start} 'a b' {end} --max-passes 1").exit_code == 4
+    expect output("{start} '{each("A b", "a  b")}' {end}") == "x\n3\n"
+  })
+}
+
 test "a damaged or missing work file only costs the work" with scenarios {
   with_points(() => {
     pause()
