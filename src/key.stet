@@ -63,11 +63,6 @@ pub proof fn same_bytes_mean_same_values(
     spec b_start = encoding(b_fields[..last], b)
     last_values_line_up(a_start, a, a_fields[last], b_start, b, b_fields[last])
     same_bytes_mean_same_values(a, a_fields[..last], b, b_fields[..last])
-    prove encoding(a_fields, a) == a_start + piece(a_fields[last], a)
-    prove encoding(b_fields, b) == b_start + piece(b_fields[last], b)
-    prove every i in 0..last {
-      a_fields[..last][i] == a_fields[i] and b_fields[..last][i] == b_fields[i]
-    }
   }
 }
 
@@ -92,21 +87,6 @@ proof fn last_values_line_up(
       b_start,
       (filled_cell(b, b_field) else "").bytes,
     )
-  } else {
-    last_numbers_line_up(
-      a_start,
-      number_in(a, :field(a_field)) else 0,
-      b_start,
-      number_in(b, :field(b_field)) else 0,
-    )
-  }
-}
-
-proof fn last_numbers_line_up(a_start: [u8], a: Int, b_start: [u8], b: Int) {
-  require -(1 << 63) <= a < 1 << 63, -(1 << 63) <= b < 1 << 63
-
-  claim if a_start + u64.wrap(a).be_bytes() == b_start + u64.wrap(b).be_bytes() {
-    a_start == b_start and a == b
   }
 }
 
@@ -116,15 +96,4 @@ proof fn last_texts_line_up(a_start: [u8], a: [u8], b_start: [u8], b: [u8]) {
   claim if a_start + ([text_start] + a) == b_start + ([text_start] + b) {
     a_start == b_start and a == b
   }
-
-  no_text_has_the_marker(a)
-  no_text_has_the_marker(b)
-  prove (a_start + ([text_start] + a))[a_start.size] == text_start
-  prove (b_start + ([text_start] + b))[b_start.size] == text_start
-}
-
-proof fn no_text_has_the_marker(text: [u8]) {
-  require is_utf8(text)
-
-  claim every byte in text { byte != text_start }
 }

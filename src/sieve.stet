@@ -79,6 +79,10 @@ pub fn Sieve.offer(edit self, row: Choice) -> Verdict {
     prove not is_unbeaten(row, @settled)
     prove every other in @settled { @offered.has(other) }
     prove not is_unbeaten(row, @offered)
+
+    // If it beat a settled row, so would its winner.
+    prove every other in @settled { not dominates(@held[at], other.costs) }
+    prove every other in @settled { not dominates(row.costs, other.costs) }
     return :beaten
   }
 

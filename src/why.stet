@@ -55,6 +55,7 @@ pub proof fn a_beaten_row_has_a_winner_in_the_answer(row: Choice, rows: [Choice]
   decreases rows.count(other => dominates(other.costs, row.costs))
 
   if rows.first_where(other => dominates(other.costs, row.costs)) is some(better) {
+    // Fewer rows beat the better one, so this comes to an end.
     prove rows.count(other => dominates(other.costs, better.costs))
       < rows.count(other => dominates(other.costs, row.costs))
     a_beaten_row_has_a_winner_in_the_answer(better, rows)

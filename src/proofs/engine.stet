@@ -25,6 +25,4 @@ proof fn order_is_ignored(row: Choice, a: [Choice], b: [Choice]) {
   require is_permutation(a, b)
 
   claim count_in_answer(row, a) == count_in_answer(row, b)
-
-  prove is_unbeaten(row, a) == is_unbeaten(row, b)
 }

@@ -14,19 +14,12 @@ pub proof fn every_condition_is_applied(plan: Plan, left: Choice, right: Choice,
     == (suits_alone(left, plan, :left)
       and suits_alone(right, plan, :right)
       and suits_together(pair, plan))
-
-  own_conditions_carry_over(plan, :left, left, pair)
-  own_conditions_carry_over(plan, :right, right, pair)
 }
 
 proof fn own_conditions_carry_over(plan: Plan, side: Side, row: Choice, pair: Choice) {
   require has_row(pair, side, row)
 
   claim suits_alone(row, plan, side) == suits_alone(pair, plan, side)
-
-  prove every condition in plan.conditions {
-    mentions_side(condition, other_side(side)) or meets(row, condition) == meets(pair, condition)
-  }
 }
 
 // Two halves have the same key just when the query joins their rows.
@@ -55,12 +48,6 @@ pub proof fn a_blank_costs_no_candidate(screen: Screen, row: Choice, pair: Choic
   require has_row(pair, screen.side, row), is_candidate(pair, screen.plan)
 
   claim screen.has_values(row)
-
-  prove every i in 0..screen.plan.keys.size {
-    is_same_value(pair, screen.key_fields[i], pair, screen.key_fields[i])
-  }
-
-  prove every field in screen.compared_fields { is_same_value(pair, field, pair, field) }
 }
 
 // No unsuitable pair knocks out a suitable one by way of pruning. Wherever the dropped row would
@@ -86,12 +73,11 @@ pub proof fn a_rival_makes_a_suitable_pair(
     rival.row, screen.compared_fields, dropped.row, screen.compared_fields,
   )
   own_conditions_carry_over(screen.plan, screen.side, rival.row, swapped)
-  own_conditions_carry_over(screen.plan, other_side(screen.side), lost, swapped)
   prove every i in 0..screen.plan.keys.size {
     is_same_value(swapped, screen.key_fields[i], lost, screen.key_fields[i])
   }
 
-  prove if is_joined(lost, screen.plan) { is_joined(swapped, screen.plan) }
+  // A condition across the join can't tell the two rows apart.
   prove every field in screen.compared_fields { is_same_value(swapped, field, lost, field) }
   prove every condition in screen.plan.conditions {
     if crosses(condition) { meets(swapped, condition) == meets(lost, condition) }
