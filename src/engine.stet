@@ -98,6 +98,7 @@ type Finished {
 spec fn Finished.left(self) -> [Choice] { @checkpoint.carried + @spilled.added }
 
 fn run_pass(search: Search, work: Workspace, latest: Checkpoint?) -> Finished {
+  claim before pass.run(_, _, rows, _) { workspace.is_left_by(rows, latest) }
   claim if succeeds {
     keeps_the_answer(result.given, result.settled.added, result.left())
   }

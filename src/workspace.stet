@@ -103,14 +103,16 @@ pub fn Workspace.checkpoint(self, tables: [Table]) -> Checkpoint? {
 
 fn spill_name(pass_number: Int) -> Text { "spill-{pass_number}" }
 
-pub fn Workspace.input_after(self, latest: Checkpoint?) -> Input {
-  claim if succeeds {
-    match result {
-      :tables => latest is none
-      :left_over(carried, file) =>
-        latest is some(last) and carried == last.carried and file.extent == last.spilled
-    }
+pub spec fn is_left_by(input: Input, latest: Checkpoint?) -> Bool {
+  match input {
+    :tables => latest is none
+    :left_over(carried, file) =>
+      latest is some(saved) and carried == saved.carried and file.extent == saved.spilled
   }
+}
+
+pub fn Workspace.input_after(self, latest: Checkpoint?) -> Input {
+  claim if succeeds { is_left_by(result, latest) }
 
   saved = latest else return :tables
   spilled = row_file.open<Choice>("{@folder}/{spill_name(saved.passes)}", saved.spilled) catch e {
