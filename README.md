@@ -80,25 +80,63 @@ the rows times the size of the answer, so it's slow when little is beaten: 200,0
 measures all pulled against each other took 20 s, and a million didn't finish in 200 s.
 
 ## What's proved, and what's tested
-Proved, for the code that decides in memory:
-- "Beats" is the rule above. An exact tie never knocks a row out, and no two rows beat each other.
-- Lower is better for `min`, higher is better for `max`, and unknown is worse than either.
-- In one pass of either kind, every settled row is unbeaten, no unbeaten row or tie is lost, and none
-  is repeated. The unbeaten rows of what's left are exactly the rest of the answer. The window stays
-  within its size, and a pass that spills gets rid of at least a full window of rows.
-- The sorted pass is proved for rows that come in presorted order, and that order is proved to put a
-  winner before what it beats.
-- A row is pruned only for a kept row that beats it, with the same join key and the same values in
-  the columns that conditions compare across the join. That row makes a better pair with any partner.
-- A winner that `why` picks does beat the choice.
+The proofs are about the code that decides in memory, and the order of its calls. They start from a
+query whose names have been looked up, and stop wherever rows go to disk. That a file gives back what
+was put in it, that the external sort sorts, and that the join pairs up equal keys are only tested.
 
-The rest is only tested: reading numbers, CSV and queries, applying the conditions first, building
-join keys, the join, the external sort, carrying rows between passes, printing, and that `why` picks
-from the answer and always finds a winner. Whole queries are compared with a plain model on generated
-tables under every strategy. Changes and checkpoints are tested under simulated kills, power losses,
-failing disks and concurrent commands. Stored data is checked against its checksums as it's read.
+**The answer, and its ties.** Proved:
+- "Beats" is the rule above. An exact tie never knocks a row out, and no two rows beat each other.
+  Lower is better for `min`, higher is better for `max`, and unknown is worse than either.
+- A pass of either kind hands on all that it should. What it writes as settled, plus the unbeaten rows
+  of what it carries and spills, are exactly the unbeaten rows that it was given, with every tie and
+  no repeat. The window stays within its size, and a pass that spills gets rid of at least a full
+  window of rows.
+- A pass starts from the tables or from another pass's checkpoint, and there's no answer while rows are
+  left. If each pass is given what the one before left, the passes together settle exactly the answer.
+- The presorting order puts a winner before what it beats, and what a sorted pass spills stays so.
+
+Checked on every run: that a pass is given as many rows as the last one left, and that no row in a
+sorted pass beats one that's already settled. Only tested: that they're the same rows, that every
+suitable choice reaches the first pass, and that the settled rows are the ones that get printed.
+
+**Conditions and pruning.** Proved:
+- A condition holds just when both sides are known and compare as it says.
+- On one table, only rows that meet every condition enter the first pass. In a join, only rows that
+  meet their own table's conditions are sorted for pruning and joining, and only pairs that meet the
+  conditions across the join enter the first pass. Between them, those are all the conditions.
+- Two rows get the same key just when the query joins them. A row that gets none, because of a blank,
+  couldn't have been in any suitable pair.
+- The pruner drops a row only for a kept row that beats it, with the same join key and the same values
+  in every column, number or text, that any condition compares across the join. With any partner that
+  suited the dropped row, the kept one makes a pair that's suitable too, and better.
+
+Only tested: that rows reach the pruner as they went into the sort, and that all that it keeps are joined.
+
+**Checkpoints and tables.** Proved:
+- A query only builds on a checkpoint whose tables, both of them in a join, have the same columns,
+  files, sizes and checksums as those that it has open. It opens them all from one catalog.
+- A new table's or a load's rows, and their file's name, are synced before the catalog is saved.
+
+That a change is whole or absent, that a query resumes rightly and from its own checkpoint, and that
+damage is noticed are only tested, under simulated kills, power losses, failing disks, damaged files
+and concurrent commands. Stored data is checked against its checksums as it's read.
+
+**Why.** Proved:
+- A winner that `why` picks was read from the answer, and does beat the choice.
+- It says "unbeaten" only of a choice that meets the conditions, and whose row numbers it has seen in
+  the answer. A right answer has either the choice or a winner, for any suitable choice.
+
+That it found one or the other is checked for every choice. Its wording and margins are only tested.
+
+If one of the program's checks on itself fails, that's a bug, and it stops with exit code 101.
+
+Reading CSV and queries, looking up names, the order of numbers and printing are only tested, though
+reading a number is proved never to crash. Whole queries, under every strategy, and `why` are compared
+with a plain model, on generated tables, join keys, measures and conditions on numbers and text.
 
 ## The code
-`query` parses and `plan` looks up names. `candidates` applies the conditions, `pruner` and `join`.
+`query` parses and `plan` looks up names. `candidates` puts each table through a `screen`, which
+applies its conditions and gives each row a `key`, and then through the `pruner` and the `join`.
 `engine` runs each `pass`, through a `window`, or through a `sieve` in the order that `ranking` gives,
 and keeps checkpoints in a `workspace`. `store` has the tables, and `row_file` the format of rows on disk.
+`suitability` says what a condition means, for claims to use, and src/proofs has the longer arguments.
