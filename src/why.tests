@@ -28,8 +28,7 @@ fn expected_reason(trip: Trip, berths: [Berth], unbeaten: [Berth], berth: Berth)
 
 type Room = Int where 1 <= it <= 8
 
-test "every choice gets the model's reason" (seed: u64, room: Room) with scenarios {
-  trip = crowded_trip(seed)
+fn check_against_model(trip: Trip, room: Room) {
   (berths, unbeaten) = (trip.berths(), trip.unbeaten())
   scenarios.run(main.main, autostart: false, () => {
     trip.load()
@@ -53,6 +52,14 @@ test "every choice gets the model's reason" (seed: u64, room: Room) with scenari
         == "{described(trip, berths, berth)}: {expected_reason(trip, berths, unbeaten, berth)}"
     }
   })
+}
+
+test "every choice gets the model's reason" (seed: u64, room: Room) with scenarios {
+  check_against_model(crowded_trip(seed), room)
+}
+
+test "with no moorings, there's no choice to ask about" with scenarios {
+  check_against_model(Trip { ..crowded_trip(each(u64(1), 2, 3, 4)), moorings: [] }, 1)
 }
 
 fn tied_row(number: Int) -> Choice { Choice { costs: [1], origin: (number, 0), cells: ([], []) } }
