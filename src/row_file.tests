@@ -48,3 +48,12 @@ test "a file that was cut isn't added to" {
   Fs.files["rows"].truncate(3)
   expect add_all(extent, ["cd"]) fails Damaged { .. }
 }
+
+test "a scratch file is still made if clean takes the first one for a leftover" {
+  Disk.lock.answer_next(:failed(:busy))
+  var writer = scratch<Text>(".")
+  writer.add("ab")
+  rows = writer.finish()
+  var reader = rows.reader()
+  expect reader.next() == "ab"
+}
