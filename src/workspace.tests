@@ -167,3 +167,13 @@ test "a query can change its settings at every checkpoint" (seed: u64, runs: Run
     expect output("db query {trip.query()}") == trip.expected_csv()
   })
 }
+
+// Clean locks a file while it finds out whether that's a leftover.
+test "a query gets its answer, whichever of its new files clean is looking at" with scenarios {
+  with_points(() => {
+    for _ in 0..each(0..8) { Disk.lock.answer_next(:done) }
+    Disk.lock.answer_next(:failed(:busy))
+    expect output("{query} --buffer 4") == answer
+    expect Disk.lock.calls.size <= 8  // So no lock was left out.
+  })
+}
