@@ -4,6 +4,7 @@
 // continues the one before it, so the last one vouches for the whole file. A file is only ever
 // added to, and whoever keeps it also keeps its Extent. Anything past that is left from unfinished
 // work.
+import backoff
 import bytes { Anywhere, Bytes }
 import crc
 import file_changes
@@ -90,7 +91,9 @@ pub fn extend<T>(path: Path, extent: Extent) -> Writer<T> {
 
 // Starts a file with no name, which is gone once it's dropped or the program ends.
 pub fn scratch<T>(folder: Path) -> Writer<T> {
-  Writer<T> { file: file_changes.create_unnamed(folder), extent: Extent {} }
+  // It has a name for a moment, and if `clean` takes it for a leftover just then, this fails.
+  file = backoff.retry_any_failure(() => file_changes.create_unnamed(folder), first_delay: 10ms)
+  Writer<T> { file, extent: Extent {} }
 }
 
 pub fn Writer.add<T: Bytes<Anywhere>>(edit self, row: T) {
