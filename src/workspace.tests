@@ -1,5 +1,5 @@
 import server/scenarios {
-  CommandResult, check_concurrent, power_loss, read_file_bytes, remove_file, run_command,
+  CommandResult, check_concurrent, main_host, power_loss, read_file_bytes, remove_file, run_command,
   write_file,
 }
 import ./helpers { files_in, output }
@@ -175,5 +175,28 @@ test "a query gets its answer, whichever of its new files clean is looking at" w
     Disk.lock.answer_next(:failed(:busy))
     expect output("{query} --buffer 4") == answer
     expect Disk.lock.calls.size <= 8  // So no lock was left out.
+  })
+}
+
+test "clean frees a paused query's space on a full disk" with scenarios {
+  with_points(() => {
+    pause()
+    main_host().edit_disk((edit disk) => { disk.free_bytes = 0 })
+    expect output("db clean") == "discarded 1 unfinished query\n"
+    expect files_in("db") == ["1.rows", "catalog"]
+  })
+}
+
+test "clean reports a damaged table, and frees all else" with scenarios {
+  with_points(() => {
+    pause()
+    _ = output("db create heights z:number")
+    write_file("db/2.rows", "from a killed load")
+    write_file("db/1.rows", "cut")
+
+    expect run_command("db clean")
+      == CommandResult { exit_code: 3, stderr: "skyline: db/1.rows is damaged\n" }
+    expect files_in("db") == ["1.rows", "2.rows", "catalog"]
+    expect read_file_bytes("db/2.rows")?.size == 0
   })
 }
