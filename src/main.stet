@@ -1,6 +1,7 @@
 // The command line: it reads the arguments, calls the engine, and turns failures into exit codes.
 import cli
 import csv
+import file_changes
 import io
 import system
 import ./choice { Capacity }
@@ -114,6 +115,11 @@ fn print_reasons(opened: Search, about: Str) {
 }
 
 fn clean(database: Path) {
+  // It has to work on a full disk, so it only removes files and cuts them.
+  claim never uses files except [
+    files.read, io.lock, io.sync, io.remove, file_changes.remove_temps, row_file.extend,
+  ]
+
   store.tidy(database)
   count = workspace.discard_idle(database)
   Console.print("discarded {count.with_noun("unfinished query", "unfinished queries")}")
