@@ -117,11 +117,17 @@ fn print_reasons(opened: Search, about: Str) {
 fn clean(database: Path) {
   // It has to work on a full disk, so it only removes files and cuts them.
   claim never uses files except [
-    files.read, io.lock, io.sync, io.remove, file_changes.remove_temps, row_file.extend,
+    files.read,
+    io.lock,
+    io.sync,
+    io.remove,
+    file_changes.remove_temps,
+    row_file.extend,
   ]
 
-  store.tidy(database)
+  _ = store.tables(database)  // Nothing is removed from a folder that isn't a database.
   count = workspace.discard_idle(database)
+  store.tidy(database)
   Console.print("discarded {count.with_noun("unfinished query", "unfinished queries")}")
 }
 

@@ -9,7 +9,7 @@ import file_changes
 import file_trees
 import io
 import ./record_file
-import ./row_file { Extent, RowFile, Writer }
+import ./row_file { Damaged, Extent, RowFile, Writer }
 import ./schema { Column, Refused }
 
 pub data Table { name: Text, columns: List<Column>, file_number: Int, extent: Extent }
@@ -133,20 +133,32 @@ spec fn are_rows_durable(folder: Path) -> Bool {
     and after Writer.finish returned _ { io.File.sync returned _ and io.sync(folder) returned _ }
 }
 
-// Frees the space that interrupted changes have left.
+// Frees the space that interrupted changes have left. A damaged table is reported at the end.
 pub fn tidy(folder: Path) {
-  change(folder, may_be_new: false, (edit catalog) => {
-    _ = file_changes.remove_temps(folder)
-    for each in catalog.tables {
-      _ = row_file.extend<Row>(rows_path(folder, each.file_number), each.extent)  // This cuts it.
-    }
-  })
+  _lock = take_turn(folder)
+  catalog = read_catalog(folder)
+  remove_unused_files(folder, catalog)
+  _ = file_changes.remove_temps(folder)
+
+  var damage = List<Damaged>()
+  for each in catalog.tables {
+    path = rows_path(folder, each.file_number)
+
+    // This cuts it.
+    _ = row_file.extend<Row>(path, each.extent) catch Damaged(e) { damage.push(e) }
+  }
+
+  if damage.first() is some(first) { fail first }
+}
+
+fn take_turn(folder: Path) -> io.Lock {
+  if not io.exists(folder) { fail no_database() }
+  io.lock("{folder}/")
 }
 
 // Every change to the tables goes through here.
 fn change<E>(folder: Path, may_be_new: Bool, apply: fn(edit Catalog) fails E) {
-  if not io.exists(folder) { fail no_database() }
-  _lock = io.lock("{folder}/")
+  _lock = take_turn(folder)
   is_new = may_be_new and not io.exists("{folder}/catalog")
   if is_new and not is_unused(folder) {
     fail Refused { message: "a new database needs an empty folder" }

@@ -49,8 +49,11 @@ test "a folder with other files isn't taken over" with scenarios {
   with_table(() => {
     write_file("mine/7.rows", "precious")
     expect run_command("mine create t a:text") == refusal("a new database needs an empty folder")
+
+    lookalike = "checkpoints/{"0".repeat(64)}/notes"
+    write_file("mine/{lookalike}", "precious")
     expect run_command("mine clean") == refusal("there's no database in that folder")
-    expect files_in("mine") == ["7.rows"]
+    expect files_in("mine") == ["7.rows", lookalike]
   })
 }
 
