@@ -111,6 +111,20 @@ test "a refused load gives back its space" with scenarios {
   })
 }
 
+test "a load onto a damaged table fails, and one that replaces it mends it" with scenarios {
+  with_table(() => {
+    expect output("db load harbors two.csv") == ""
+    var rows = read_file_bytes("db/1.rows") else panic("it was just loaded")
+    rows[rows.size - 1] ^= 1
+    write_file("db/1.rows", rows)
+
+    expect run_command("db load harbors two.csv")
+      == CommandResult { exit_code: 3, stderr: "skyline: db/1.rows is damaged\n" }
+    expect output("db load harbors two.csv --replace") == ""
+    expect output(list_harbors) == "name,fee\nGrinda,300\n"
+  })
+}
+
 table Change   | arguments: Str {
   create_first | "new create t a:text"
   create       | "db create t a:text"
