@@ -1,5 +1,6 @@
 import server/scenarios {
-  CommandResult, check_all_or_nothing, check_concurrent, read_file_bytes, run_command, write_file,
+  CommandResult, check_all_or_nothing, check_concurrent, read_file_bytes, remove_file, run_command,
+  write_file,
 }
 import ./helpers { files_in, output, refusal }
 import ./main
@@ -122,6 +123,36 @@ test "a load onto a damaged table fails, and one that replaces it mends it" with
       == CommandResult { exit_code: 3, stderr: "skyline: db/1.rows is damaged\n" }
     expect output("db load harbors two.csv --replace") == ""
     expect output(list_harbors) == "name,fee\nGrinda,300\n"
+  })
+}
+
+type Damage = changed(at: Size) | cut(at: Size) | shifted(by: u8) | other_rows | missing
+
+test "a damaged file is never added to or cut" (damage: Damage) with scenarios {
+  with_table(() => {
+    for _ in 0..2 { expect output("db load harbors two.csv") == "" }
+    var rows = read_file_bytes("db/1.rows") else panic("it was just loaded")
+    match damage {
+      :changed(at) => rows[at % rows.size] ^= 1
+      :cut(at) => rows.truncate(at % rows.size)
+      :shifted(by) => rows = List.filled(Int(by) + 1, u8(0)) + rows
+      :other_rows => {
+        expect output("other create harbors name:text fee:number") == ""
+        expect output("other load harbors -", "name,fee\n{"Utö,400\n".repeat(20)}") == ""
+        rows = read_file_bytes("other/1.rows") else panic("it was just loaded")
+      }
+      :missing => {}
+    }
+
+    if damage is :missing { remove_file("db/1.rows") } else { write_file("db/1.rows", rows) }
+    before = read_file_bytes("db/1.rows")
+    for command in ["db clean", "db load harbors two.csv"] {
+      outcome = run_command(command)
+      expect read_file_bytes("db/1.rows") == before
+      expect outcome == CommandResult { exit_code: 3, stderr: "skyline: db/1.rows is damaged\n" }
+    }
+
+    expect output("db tables") == "harbors (4 rows) name:text fee:number\n"
   })
 }
 
