@@ -35,6 +35,13 @@ pub fn RowFile.each<T: Bytes<Anywhere> + Owned, E>(self, visit: fn(take T) fails
   while reader.next() is some(row) { visit(row) }
 }
 
+// Fails if the file is damaged. It decodes no rows, so it's much quicker than `each`.
+pub fn RowFile.verify(self) {
+  var reader = @reader()
+  while reader.done.bytes < @extent.bytes { reader.read_block() }
+  if reader.done.checksum != @extent.checksum { fail Damaged { file_name: @file.name } }
+}
+
 pub fn RowFile.reader(self) -> Reader<T> { Reader<T> { file: @file, extent: @extent } }
 
 pub type Reader<T> {

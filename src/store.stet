@@ -86,7 +86,7 @@ pub fn create_table(folder: Path, name: Str, columns: [Column]) {
     }
 
     file_number = catalog.take_file_number()
-    rows = row_file.extend<Row>(rows_path(folder, file_number), Extent {}).finish()
+    rows = start(folder, file_number).finish()
     rows.sync()
     catalog.tables.push(Table { name, columns, file_number, extent: rows.extent })
   })
@@ -111,11 +111,10 @@ pub fn load<E>(
     position = catalog.position(name)
     if replaces {
       catalog.tables[position].file_number = catalog.take_file_number()
-      catalog.tables[position].extent = Extent {}
     }
 
     edit target = catalog.tables[position]
-    var writer = row_file.extend<Row>(rows_path(folder, target.file_number), target.extent)
+    var writer = if replaces { start(folder, target.file_number) } else { reopen(folder, target) }
     fill(target.columns, edit writer) catch e {
       writer.abandon()
       fail e
@@ -125,6 +124,19 @@ pub fn load<E>(
     rows.sync()
     target.extent = rows.extent
   })
+}
+
+fn start(folder: Path, file_number: Int) -> Writer<Row> {
+  row_file.extend<Row>(rows_path(folder, file_number), Extent {})
+}
+
+// Cuts off what unfinished loads have left after a table's rows. A damaged file is left as it is,
+// since what's cut may be all that could be rescued, and what's added could never be read.
+fn reopen(folder: Path, stored: Table) -> Writer<Row> {
+  path = rows_path(folder, stored.file_number)
+  if not io.exists(path) { fail Damaged { file_name: path.display() } }
+  row_file.open<Row>(path, stored.extent).verify()
+  row_file.extend<Row>(path, stored.extent)
 }
 
 // The rows that have been written, and the name of their file, would survive a power cut.
@@ -142,10 +154,7 @@ pub fn tidy(folder: Path) {
 
   var damage = List<Damaged>()
   for each in catalog.tables {
-    path = rows_path(folder, each.file_number)
-
-    // This cuts it.
-    _ = row_file.extend<Row>(path, each.extent) catch Damaged(e) { damage.push(e) }
+    _ = reopen(folder, each) catch Damaged(e) { damage.push(e) }
   }
 
   if damage.first() is some(first) { fail first }
