@@ -58,6 +58,14 @@ test "a folder with other files isn't taken over" with scenarios {
   })
 }
 
+test "a refused load doesn't remove the file that it was given" with scenarios {
+  with_table(() => {
+    write_file("db/2026.rows", "name,price\nUtö,400\n")
+    expect run_command("db load harbors db/2026.rows") == refusal(header_message)
+    expect files_in("db") == ["1.rows", "2026.rows", "catalog"]
+  })
+}
+
 test "a damaged catalog is reported, and not replaced" with scenarios {
   with_table(() => {
     var catalog = read_file_bytes("db/catalog") else panic("it was just saved")
