@@ -1,6 +1,6 @@
 import server/scenarios {
-  CommandResult, check_all_or_nothing, check_concurrent, read_file_bytes, remove_file, run_command,
-  write_file,
+  CommandResult, check_all_or_nothing, check_concurrent, read_file, read_file_bytes, remove_file,
+  run_command, write_file,
 }
 import ./helpers { files_in, output, refusal }
 import ./main
@@ -182,6 +182,18 @@ test "whatever fails, a change is whole or absent" with scenarios {
   with_table(() => {
     expect output("db load harbors -", "name,fee\nUtö,400\n") == ""
     check_all_or_nothing(change.arguments, reads: reads)
+  })
+}
+
+test "no command removes a file that the database can't have made" (number: u16, is_padded: Bool)
+    with scenarios {
+  // Its own files can only have reached number 3, and are never padded.
+  name = if is_padded { "0{number}.rows" } else { "{Int(number) + 4}.rows" }
+  command = each("db clean", "db drop nothing", Change.replace.arguments, Change.drop.arguments)
+  with_table(() => {
+    for mine in [name, "0.rows"] { write_file("db/{mine}", "precious") }
+    _ = run_command(command)
+    for mine in [name, "0.rows"] { expect read_file("db/{mine}") == "precious" }
   })
 }
 
