@@ -194,7 +194,8 @@ fn remove_unused_files(folder: Path, catalog: Catalog) {
 
   for name in io.list_names(folder) {
     file_number = name.strip_suffix(".rows")?.parse_digits(10) else continue
-    if not catalog.tables.any(each => each.file_number == file_number) {
+    is_ours = name == file_name(file_number) and 1 <= file_number <= catalog.next_file_number
+    if is_ours and not catalog.tables.any(each => each.file_number == file_number) {
       io.sync(folder)  // Otherwise a power cut could bring back a catalog that needs the file.
       io.remove("{folder}/{name}")
     }

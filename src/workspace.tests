@@ -136,6 +136,7 @@ test "clean frees what unfinished work has left, and nothing else" with scenario
     pause()
     rows = read_file_bytes("db/1.rows") else panic("it was just loaded")
     write_file("db/1.rows", concat([rows, "from a killed load"]))
+    write_file("db/2.rows", "from a killed load --replace")
     write_file("db/checkpoints/notes.txt", "mine")
 
     expect output("db clean") == "discarded 1 unfinished query\n"
