@@ -33,3 +33,18 @@ END
 "$PROGRAM" db create best name:text kind:text fee:number distance:number depth:number shelter:number
 (sleep 0.2; "$PROGRAM" db query "$query") | "$PROGRAM" db load best -
 "$PROGRAM" db tables | grep -q '^best (6 rows)'
+
+# Output that can't be written is a failed file, whichever command prints it.
+loses_output() {
+  code=0
+  "$PROGRAM" db "$@" > /dev/full 2> message || code=$?
+  echo "skyline: standard output: the disk is full" | diff - message
+  [ "$code" = 3 ]
+}
+
+if [ -c /dev/full ]; then
+  loses_output query "$query"
+  loses_output why "$query" "id = 1"
+  loses_output tables
+  loses_output clean
+fi
