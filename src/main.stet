@@ -93,7 +93,7 @@ fn load(database: Path, name: Str, file: Path?, options: Load) {
 fn list_tables(database: Path) {
   for each in store.tables(database) {
     columns = each.columns.map(column => "{column.name}:{column.kind.name}").join(" ")
-    Console.print("{each.name} ({each.extent.rows.with_noun("row", "rows")}) {columns}")
+    print_line("{each.name} ({each.extent.rows.with_noun("row", "rows")}) {columns}")
   }
 }
 
@@ -128,8 +128,11 @@ fn clean(database: Path) {
   _ = store.tables(database)  // Nothing is removed from a folder that isn't a database.
   count = workspace.discard_idle(database)
   store.tidy(database)
-  Console.print("discarded {count.with_noun("unfinished query", "unfinished queries")}")
+  print_line("discarded {count.with_noun("unfinished query", "unfinished queries")}")
 }
+
+// Unlike `Console.print`, this fails if the line can't be written.
+fn print_line(line: Str) { io.with_stdout(add => add("{line}\n")) }
 
 fn report(exit: Exit, message: Str) -> u8 {
   io.report(exit.code, "skyline: {system.unquoted_line(message)}")
