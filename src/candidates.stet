@@ -3,7 +3,7 @@ import ./choice { Choice }
 import ./join { Half }
 import ./pruner { Pruner }
 import ./row_file { RowFile }
-import ./screen { Screen, pair_conditions, suits_alone }
+import ./screen { Screen, costs_on, pair_conditions, suits_alone }
 import ./search { Search }
 import ./sorter
 
@@ -56,6 +56,10 @@ fn sorted_halves(search: Search, screen: Screen) -> RowFile<Half> {
   // the screen's, as `a_rival_makes_a_suitable_pair` needs.
   claim before sorter.Sorter<Half>.add(_, half) {
     suits_alone(half.row, screen.plan, screen.side) and screen.describes(half)
+  }
+
+  claim before sorter.Sorter<Half>.add(_, half) {
+    half.row.costs == costs_on(half.row, screen.plan, screen.side)
   }
 
   var sorting = sorter.new<Half>(search.database, search.settings.buffer)

@@ -19,6 +19,7 @@ data Partners { held: List<Choice>, spilled: RowFile<Choice>? }
 
 pub fn combine(left: Choice, right: Choice) -> Choice {
   claim result.cells.0 == left.cells.0 and result.cells.1 == right.cells.1
+  claim result.costs == left.costs + right.costs
 
   Choice {
     costs: left.costs + right.costs,

@@ -3,7 +3,7 @@ import ./candidates
 import ./choice { Choice, keeps_the_answer }
 import ./ranking { Sampler }
 import ./row_file { RowFile, Writer }
-import ./screen { suits_together }
+import ./screen { costs_on, suits_together }
 import ./search { Search }
 import ./sieve { Sieve, a_sieve_keeps_every_copy }
 import ./sorter { Sorter }
@@ -108,6 +108,11 @@ fn each_row<E>(search: Search, input: Input, visit: fn(take Choice) fails E) {
     } else {
       suits_together(row, search.plan)
     }
+  }
+
+  // It's judged on the query's own measures. In a join, each half got its costs before the sort.
+  claim before enter_candidate(row, _) {
+    if search.files.size == 1 { row.costs == costs_on(row, search.plan, :left) }
   }
 
   match input {

@@ -4,7 +4,7 @@ import ./number
 import ./query { Comparison, Goal, Name, Query }
 import ./schema { Kind, Refused }
 import ./store { Table }
-import ./suitability { meets, mentions, mentions_side, number_in }
+import ./suitability { cost_in, meets, mentions, mentions_side }
 
 pub type Side = left | right
 
@@ -141,10 +141,7 @@ pub fn Field.ordinal(self, row: Choice) -> number.Ordinal? {
 }
 
 pub fn Measure.cost(self, row: Choice) -> Int {
-  claim result == match number_in(row, :field(@field)) {
-    some(value) => if @goal is :min { value } else { -value }
-    none => Int.max_value()
-  }
+  claim result == cost_in(row, self)
 
   cost_of(@field.ordinal(row), @goal)
 }

@@ -6,7 +6,8 @@ import ./join { Half }
 import ./key
 import ./plan { Condition, Field, Measure, Plan, Side }
 import ./suitability {
-  cells_on, is_candidate, is_joined, is_same_value, meets, meets_all, mentions, mentions_side,
+  cells_on, cost_in, is_candidate, is_joined, is_same_value, meets, meets_all, mentions,
+  mentions_side,
 }
 
 pub type Screen {
@@ -53,6 +54,11 @@ pub spec fn suits_together(pair: Choice, plan: Plan) -> Bool {
   every condition in plan.conditions { not crosses(condition) or meets(pair, condition) }
 }
 
+// The row's cost on each of the query's measures that's a column of this table.
+pub spec fn costs_on(row: Choice, plan: Plan, side: Side) -> [Int] {
+  plan.measures.filter(measure => measure.field.side == side).map(measure => cost_in(row, measure))
+}
+
 pub fn Screen.new(plan: Plan, side: Side) -> Screen {
   claim result.plan == plan and result.side == side
 
@@ -82,9 +88,7 @@ pub fn Screen.admits(self, row: Choice) -> Bool {
 }
 
 pub fn Screen.costs(self, row: Choice) -> List<Int> {
-  claim result == @plan.measures
-    .filter(measure => measure.field.side == @side)
-    .map(measure => measure.cost(row))
+  claim result == costs_on(row, @plan, @side)
 
   @measures.map(measure => measure.cost(row))
 }

@@ -1,8 +1,8 @@
-// What it means for a choice to meet a hard condition. Only claims use this, and it shares nothing
-// with the code that tests conditions but `number.ordinal`.
+// What it means for a choice to meet a hard condition, and what it costs on a measure. Only claims
+// use this, and it shares nothing with the code that works those out but `number.ordinal`.
 import ./choice { Choice }
 import ./number
-import ./plan { Condition, Field, Plan, Side, Term }
+import ./plan { Condition, Field, Measure, Plan, Side, Term }
 import ./query { Comparison }
 
 // A pair of rows can be in the answer to a join just when this is true.
@@ -47,6 +47,13 @@ pub spec fn is_same_value(a: Choice, a_field: Field, b: Choice, b_field: Field) 
     :number =>
       number_in(a, :field(a_field)) is some(value) and number_in(b, :field(b_field)) == value
     :text => filled_cell(a, a_field) is some(value) and filled_cell(b, b_field) == value
+  }
+}
+
+pub spec fn cost_in(row: Choice, measure: Measure) -> Int {
+  match number_in(row, :field(measure.field)) {
+    some(value) => if measure.goal is :min { value } else { -value }
+    none => Int.max_value()
   }
 }
 
