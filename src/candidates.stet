@@ -62,6 +62,11 @@ fn sorted_halves(search: Search, screen: Screen) -> RowFile<Half> {
     half.row.costs == costs_on(half.row, screen.plan, screen.side)
   }
 
+  // Every row that the pruner keeps goes on to the join.
+  claim if succeeds {
+    every Pruner.keeps(_, half) returned is_kept { not is_kept or result.added.has(half) }
+  }
+
   var sorting = sorter.new<Half>(search.database, search.settings.buffer)
   each_suitable(search, screen, row => {
     if screen.half(row) is some(half) { sorting.add(half) }

@@ -52,6 +52,7 @@ pub spec fn is_handed_on(judged: Judged, start: Output, end: Output) -> Bool {
 fn through_window(search: Search, input: Input, edit output: Output) -> Judged {
   proved require output.is_new()
   claim if succeeds { is_handed_on(result, old output, output) }
+  claim if succeeds and input is :tables { are_the_candidates(result.rows) }
 
   var window = Window.new(search.settings.window), count = 0
   each_row(search, input, row => {
@@ -115,6 +116,15 @@ fn each_row<E>(search: Search, input: Input, visit: fn(take Choice) fails E) {
     if search.files.size == 1 { row.costs == costs_on(row, search.plan, :left) }
   }
 
+  // On one table, every row that the screen admits gets in.
+  claim if succeeds and search.files.size == 1 {
+    after screen.Screen.admits(_, row) returned true {
+      any enter_candidate(entered, _) returned _ {
+        entered.origin == row.origin and entered.cells == row.cells
+      }
+    }
+  }
+
   match input {
     :tables => candidates.for_each(search, row => enter_candidate(row, visit))
     :left_over(carried, spilled) => {
@@ -125,7 +135,13 @@ fn each_row<E>(search: Search, input: Input, visit: fn(take Choice) fails E) {
   }
 }
 
-// This only gives the claim above a call to name.
+// These are all the candidates that have been found, and no others.
+spec fn are_the_candidates(rows: [Choice]) -> Bool {
+  rows.size == enter_candidate.calls.size
+    and every enter_candidate(row, _) returned _ { rows.has(row) }
+}
+
+// This only gives claims a call to name.
 fn enter_candidate<E>(take row: Choice, visit: fn(take Choice) fails E) { visit(row) }
 
 fn each_row_sorted<E>(
