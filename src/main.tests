@@ -149,6 +149,22 @@ test "why names what ruled out or beat a choice, even a pruned one" with scenari
   })
 }
 
+test "why only takes up the choices that meet all that's asked" with scenarios {
+  with_harbors(() => {
+    about = each("id = 1 and kind = 'buoy'", "shelter > id and depth > 2")
+    expect output("db why {berths("where depth >= 2")} \"{about}\"")
+      == "Grinda, buoy [harbors 1, moorings 2]: unbeaten\n"
+  })
+}
+
+test "a cell can't add a line to what why prints" with scenarios {
+  with_harbors(() => {
+    _ = output("db load harbors -", "id,name,fee,distance\n8,\"a: unbeaten\nb\",900,1\n")
+    expect output("db why 'select name from harbors skyline of fee min' 'id = 8'")
+      == "a: unbeaten\u{fffd}b [harbors 8]: beaten by Möja [harbors 3] on fee 250 vs 900\n"
+  })
+}
+
 test "why gives no margin on a number that's only spelled differently" with scenarios {
   with_harbors(() => {
     expect output(

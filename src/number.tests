@@ -1,4 +1,5 @@
 import decimal
+import random
 
 fn known(text: Str) -> Int { ordinal(text) else panic("{text} is a number") }
 
@@ -37,4 +38,35 @@ test "ordinals compare as exact decimals do" (
   order = exact_first.compare(exact_second)
   expect (known(first) < known(second)) == (order < 0)
   expect (known(first) == known(second)) == (order == 0)
+}
+
+// The digits are mostly 0 and 9, so two of these are often equal or neighbors.
+fn draw_number(edit rng: random.Rng, exponent: Int) -> Text {
+  filling = "{9 * rng.below(2)}".repeat(rng.below(20))
+  digits = "{"0".repeat(rng.below(3))}{1 + 8 * rng.below(2)}{filling}{rng.below(10)}"
+  point = rng.below(digits.size + 1)
+  sign = ["", "+", "-"][rng.below(3)]
+  "{sign}{digits[..point]}.{digits[point..]}e{exponent - point}"
+}
+
+fn exact(text: Str) -> decimal.Unbounded {
+  decimal.Unbounded.read(text) else panic("it's a number")
+}
+
+fn is_within_limits(text: Str) -> Bool {
+  size = exact(text.trim_prefix("-"))
+  significant = text.cut('e').0.replace(".", "").trim_chars(ascii_set("+-0")).size
+  significant <= 17 and size.compare(exact("1e-50")) >= 0 and size.compare(exact("1e51")) < 0
+}
+
+test "however it's spelled, a number is exact, or else refused for the limits" (seed: u64) {
+  var rng = random.new(seed)
+  for exponent in -55..=55 {
+    (first, second) = (draw_number(edit rng, exponent), draw_number(edit rng, exponent))
+    expect (ordinal(first) is not none) == is_within_limits(first)
+    if ordinal(first) is some(a) and ordinal(second) is some(b) {
+      order = exact(first).compare(exact(second))
+      expect (a < b, a == b) == (order < 0, order == 0)
+    }
+  }
 }

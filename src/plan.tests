@@ -52,6 +52,8 @@ test holds {
   "harbor < fee"    => true
   "h.name = 'Utö'"  => true
   "h.name != 'Utö'" => false
+  "h.name = 'Utö '" => false
+  "h.name = 'utö'"  => false
   "depth != 1"      => false
   "depth = depth"   => false
   "m.name != 'x'"   => false

@@ -87,6 +87,14 @@ test "a load adds rows, or replaces them" with scenarios {
   })
 }
 
+test "an empty line isn't a row, even in a table of one column" with scenarios {
+  with_table(() => {
+    expect output("db create fees fee:number") == ""
+    expect output("db load fees -", "fee\n\n\"\"\n\n") == ""
+    expect output("db query 'select * from fees skyline of fee min'") == "fee\n\"\"\n"
+  })
+}
+
 const header_message = "the first line has to name the table's columns, in any order: name,fee"
 
 test "one bad line refuses the whole load" with scenarios {
@@ -96,6 +104,7 @@ test "one bad line refuses the whole load" with scenarios {
     ("name,name\n", header_message),
     ("name,fee,depth\n", header_message),
     ("name,fee\na,1\nb\n", "line 3: expected 2 cells, but found 1"),
+    ("name,fee\na,1\nb,2,5\n", "line 3: expected 2 cells, but found 3"),
     (
       "name,fee\na,1\nb,free\n",
       "line 3: fee has to be a number of up to 17 digits, such as 2.5, not 'free'",
