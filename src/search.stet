@@ -28,6 +28,9 @@ pub data Search {
     or (files.size == 1 and plan.conditions.all(condition => not condition.reads(:right)))
 
 pub fn with_open<E>(database: Path, text: Str, settings: Settings, use: fn(Search) fails E) {
+  // Opening them one at a time could mix tables from before and after a change.
+  claim store.open_tables.calls.size <= 1
+
   asked = query.parse(text)
   var names: List<Text> = [asked.table_name]
   if asked.join is some(join) { names.push(join.table_name) }

@@ -64,6 +64,7 @@ pub proof fn a_beaten_row_has_a_winner_in_the_answer(row: Choice, rows: [Choice]
 
 // Prints a line for each choice that meets the conditions in `about`.
 pub fn explain<E>(search: Search, about: Str, print: fn(Str) fails E) {
+  claim before explain_batch(used, _, _, _) { used == search.plan }
   claim before explain_batch(_, _, file, _) {
     any engine.answer returned rows { rows.extent == file.extent }
   }
