@@ -45,7 +45,7 @@ Each follows the database's folder, as in `skyline DIR tables`.
 | `tables`, `drop TABLE` | Lists the tables, or removes one. |
 | `query QUERY` | Prints the unbeaten rows as CSV, in the order that they were loaded. |
 | `why QUERY CONDITIONS` | Gives a verdict on each choice that meets those conditions. |
-| `clean` | Discards what unfinished queries and loads have left. |
+| `clean` | Discards what unfinished queries and loads have left, even on a full disk. Then it fails if a table is damaged. |
 
 The exit code is 1 for a refused query or input, 2 for a bad command line, 3 for a file that's
 damaged or can't be read or written, and 4 for a paused query.
@@ -73,7 +73,7 @@ These options of `query` and `why` never change the answer.
 | `-v` | Describes each step on standard error. |
 
 A query that was paused, killed or cut off by a power loss resumes from its last finished pass when
-you run the same text again, unless its tables have changed.
+you run the same text again, unless its tables have changed. One that had begun to print starts again.
 
 Joining 500,000 harbors to 3,000,000 moorings on four measures took 6 s and 42 MB. Time grows with
 the rows times the size of the answer, so it's slow when little is beaten: 200,000 rows whose four
@@ -86,7 +86,10 @@ was put in it, that the external sort sorts, and that the join pairs up equal ke
 
 **The answer, and its ties.** Proved:
 - "Beats" is the rule above. An exact tie never knocks a row out, and no two rows beat each other.
-  Lower is better for `min`, higher is better for `max`, and unknown is worse than either.
+  Lower is better for `min`, higher is better for `max`, and unknown is worse than either. A row enters
+  the first pass, or the sort for a join, with just the query's measures, and a pair has both its rows'.
+- On one table, every row that's found suitable enters the first pass. If that's a window pass, it
+  judges every choice that enters it.
 - A pass of either kind hands on all that it should. What it writes as settled, plus the unbeaten rows
   of what it carries and spills, are exactly the unbeaten rows that it was given, with every tie and
   no repeat. The window stays within its size, and a pass that spills gets rid of at least a full
@@ -97,7 +100,8 @@ was put in it, that the external sort sorts, and that the join pairs up equal ke
 
 Checked on every run: that a pass is given as many rows as the last one left, and that no row in a
 sorted pass beats one that's already settled. Only tested: that they're the same rows, that every
-suitable choice reaches the first pass, and that the settled rows are the ones that get printed.
+stored row is looked at, that the join and the first pass's presorting lose no suitable choice, and
+that the settled rows are the ones that get printed.
 
 **Conditions and pruning.** Proved:
 - A condition holds just when both sides are known and compare as it says.
@@ -109,8 +113,9 @@ suitable choice reaches the first pass, and that the settled rows are the ones t
 - The pruner drops a row only for a kept row that beats it, with the same join key and the same values
   in every column, number or text, that any condition compares across the join. With any partner that
   suited the dropped row, the kept one makes a pair that's suitable too, and better.
+- Every row that the pruner keeps is written to the file that the join reads.
 
-Only tested: that rows reach the pruner as they went into the sort, and that all that it keeps are joined.
+Only tested: that rows reach the pruner as they went into the sort, and that the join pairs them all.
 
 **Checkpoints and tables.** Proved:
 - A query only builds on a checkpoint whose tables, both of them in a join, have the same columns,
@@ -119,7 +124,8 @@ Only tested: that rows reach the pruner as they went into the sort, and that all
 
 That a change is whole or absent, that a query resumes rightly and from its own checkpoint, and that
 damage is noticed are only tested, under simulated kills, power losses, failing disks, damaged files
-and concurrent commands. Stored data is checked against its checksums as it's read.
+and concurrent commands. Stored data is checked against its checksums as it's read, and a table is
+checked before its file is added to or cut.
 
 **Why.** Proved:
 - A winner that `why` picks was read from the answer, and does beat the choice.
@@ -139,4 +145,4 @@ with a plain model, on generated tables, join keys, measures and conditions on n
 applies its conditions and gives each row a `key`, and then through the `pruner` and the `join`.
 `engine` runs each `pass`, through a `window`, or through a `sieve` in the order that `ranking` gives,
 and keeps checkpoints in a `workspace`. `store` has the tables, and `row_file` the format of rows on disk.
-`suitability` says what a condition means, for claims to use, and src/proofs has the longer arguments.
+`suitability` says what conditions and measures mean, for claims to use, and src/proofs has the longer arguments.
