@@ -1,17 +1,7 @@
 # Notes
 
 ## Open questions
-- **What does an unknown value mean?** The spec doesn't say. A blank cell is taken to be worse than
-  any number on a measure, to fail every condition, and to join with nothing. So a harbor of unknown
-  depth is never offered to a boat that needs two meters, and never wins on depth.
-- **Is a choice a harbor or a mooring?** In a join it's taken to be a harbor with one of its moorings,
-  so a harbor can appear more than once. One with no moorings isn't a choice, and `why` says so.
-- **Is an empty line a row of a table with one column?** A load skips empty lines, so an unknown value
-  there has to be written `""`. Some programs export it as an empty line, and those rows are left out
-  without a word. If empty lines counted, a stray one at the end of a file would add a row.
-- **Should a checkpoint last until the answer has been printed?** It's discarded just before, so a kill
-  or a full disk during printing costs all the passes. If it lasted, a slow reader would hold up other
-  runs of the same query, and `| head` would leave work behind for `clean`.
+None.
 
 ## Rules that must always hold
 1. I get exactly the choices that nothing beats, whatever the strategy and the size of the window.
@@ -21,18 +11,27 @@
 5. A query that was interrupted gives the same answer as one that wasn't, and never one from old data.
 6. When I ask why a choice is missing, what I'm shown is in the answer, and really does beat it.
 7. A change to my tables happens whole or not at all, and damaged data is never taken for good.
+8. With `let`, I get exactly the choices, ties included, that I'd get by working out every formula for
+   every pair and loading the results as one table, whatever the options.
+9. Choices are judged on the very values that are printed, and a value worked out from an unknown never
+   passes for a known one.
 
 ## Other rules
-- A number has up to 17 significant digits, and is 0 or from 1e-50 to just under 1e51 in size. Any other is refused, never rounded.
+- A number has up to 17 significant digits, and is 0 or from 1e-50 to just under 1e51 in size. Any other
+  that's loaded or written in a query is refused, never rounded.
 - Numbers compare and join by value, so 2.50 ties with 2.5, and they're printed as they were loaded.
 - Text compares byte by byte, and cells aren't trimmed. Names are case-sensitive, and keywords aren't.
 - A query joins at most two tables, which have to be different ones.
+- In a join, a choice is a harbor with one of its moorings, so a harbor can appear more than once. One with
+  no moorings isn't a choice, and `why` says so.
+- A load skips empty lines, so in a table of one column an unknown value has to be written `""`.
 - Loading a file twice adds its rows twice.
 - A change that ends with exit code 3 may still have been made, so look at `tables` before repeating a load.
 - A new database needs a missing or empty folder, and a query needs to be able to write in it.
 - Changes wait for each other. A query waits for no change, and sees the tables as they were when it began.
 - Two runs of the same query text take turns. Different queries run side by side.
 - The first pass includes the join, so a query that's interrupted before that pass ends starts again.
+- A checkpoint is discarded just before the answer is printed, so a kill or a full disk during printing costs all the passes.
 - A damaged checkpoint makes the query start over. A damaged table makes it fail, before it prints anything,
   unless it resumes from a checkpoint, which needs no table.
 - A load onto a table whose file is damaged or missing fails, and leaves that as it is. `--replace` and `drop` still work.
@@ -40,3 +39,9 @@
   will use. Each `create` and `load --replace` uses one.
 - `why` runs the query, and names the first row of the answer that beats the choice.
 - `--strategy passes` can't undo a presort that a checkpoint already has.
+- A step of a formula is rounded to 17 digits before its size is judged, so one that rounds up to 1e-50 is
+  known, and one that rounds up to 1e51 isn't.
+- A number in a formula is spelled as in a condition, so `+2` and `.5e1` will do. The places of `round` are just digits.
+- Parentheses and calls nest up to 100 deep, and deeper ones are refused. A formula's length has no limit.
+- A name from `let` is spelled like a column's, and belongs to no table, so `harbors.cost` is refused.
+- A formula reads the tables that its columns and earlier names do. If any formula reads both, nothing is pruned.
