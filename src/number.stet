@@ -1,8 +1,8 @@
-// Exact comparison of decimal numbers. The engine never computes with a number, so it only needs
-// each one's place in the order of all numbers, and that fits in an Int.
+// Decimal numbers. The engine mostly compares them, so each is held as its place in the order of
+// all numbers, which fits in an Int.
 import decimal
 
-const max_digits = 17  // This is enough for any float that another program prints.
+pub const max_digits = 17  // This is enough for any float that another program prints.
 const max_exponent = 50
 const least_mantissa = 10_000_000_000_000_000
 const ordinals_per_exponent = 9 * least_mantissa
@@ -54,4 +54,61 @@ pub fn ordinal(text: Str) -> Ordinal? {
 spec fn has_digits(mantissa: Int, digits: Int) -> Bool {
   if digits == 0 { return mantissa == 0 }
   1 <= digits <= max_digits and 10.power(digits - 1) <= mantissa < 10.power(digits)
+}
+
+// The number `mantissa * 10^power`. Unless that's 0, the mantissa has all 17 digits.
+pub data Parts { mantissa: Int, power: Int }
+
+pub fn parts(value: Ordinal) -> Parts {
+  if value == 0 { return Parts { mantissa: 0, power: 0 } }
+  place = value.abs() - 1
+  Parts {
+    mantissa: value.sign() * (least_mantissa + place % ordinals_per_exponent),
+    power: place / ordinals_per_exponent - max_exponent - (max_digits - 1),
+  }
+}
+
+// These are all that fit in an i128.
+pub const powers_of_ten: List<i128> = List.filled_by(39, power => ten_to_the(power))
+
+fn ten_to_the(power: Int) -> i128 {
+  if power == 0 { 1 } else { 10 * ten_to_the(power - 1) }
+}
+
+// Returns `count * 10^power` to 17 digits, with halves rounded away from zero, or none if that's
+// too large or too small to be a number.
+pub fn nearest(count: i128, power: Int) -> Ordinal? {
+  if count == 0 { return 0 }
+  size = count.abs()
+  digits = powers_of_ten.partition_point(each => each <= size)
+  mantissa = if digits <= max_digits {
+    size * powers_of_ten[max_digits - digits]
+  } else {
+    drop_digits(size, digits - max_digits)
+  }
+
+  // A mantissa that was rounded up to 18 digits lands on the next exponent's first ordinal.
+  exponent = power + digits - 1
+  magnitude =
+    i128(exponent + max_exponent) * ordinals_per_exponent + (mantissa - least_mantissa) + 1
+  if magnitude < 1 or magnitude > max_ordinal { return none }
+  Int(count.sign() * magnitude)
+}
+
+// Halves are rounded away from zero.
+pub fn drop_digits(count: i128, dropped: Int) -> i128 {
+  count.div_round(powers_of_ten[dropped], :half_up) else panic("a power of ten is positive")
+}
+
+// It has no exponent, and no zeros at the end of a fraction.
+pub fn text(value: Ordinal) -> Text {
+  Parts { mantissa, power } = parts(value)
+  sign = if value < 0 { "-" } else { "" }
+  if power >= 0 { return "{mantissa}{"0".repeat(power)}" }
+
+  digits = mantissa.abs().zero_pad(1 - power)
+  point = digits.size + power
+  last = digits.bytes.find_last_where(digit => digit != '0') else panic("it isn't 0")
+  if last < point { return "{sign}{digits[..point]}" }
+  "{sign}{digits[..point]}.{digits[point..=last]}"
 }

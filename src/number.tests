@@ -70,3 +70,38 @@ test "however it's spelled, a number is exact, or else refused for the limits" (
     }
   }
 }
+
+fn reprinted(written: Str) -> Text { text(known(written)) }
+
+test reprinted {
+  "-0.0"               => "0"
+  "2.50"               => "2.5"
+  "+3.3e2"             => "330"
+  "-.05"               => "-0.05"
+  "1e16"               => "10000000000000000"
+  "-1.5e20"            => "-150000000000000000000"
+  "1234567890123456.7" => "1234567890123456.7"
+  "1e-20"              => "0.00000000000000000001"
+}
+
+fn check_printing(value: Ordinal) {
+  printed = text(value)
+  expect ordinal(printed) == value
+
+  (whole, fraction) = printed.trim_prefix("-").cut('.')
+  expect not printed.contains("e") and printed != "-0"
+  expect whole == "0" or whole.get(0) is some('1'..='9')
+  expect fraction is none or printed.bytes.last() is some('1'..='9')
+}
+
+test "a number is printed plainly, and reads back as itself" (value: Ordinal) {
+  check_printing(value)
+}
+
+test "so are the ends of every exponent" {
+  for exponent in -50..=50 {
+    for digits in ["1", "-1", "1.0000000000000001", "9.9999999999999999", "-9.9999999999999999"] {
+      check_printing(known("{digits}e{exponent}"))
+    }
+  }
+}
