@@ -6,7 +6,11 @@
 //     skyline of COLUMN min | max, ...
 //
 // A word's position says whether it's a keyword, so no name is reserved.
+part query_formula
+
 import scan { Scanner }
+import ./arithmetic { Places }
+import ./formula { Operator, Step }
 import ./schema { Refused }
 
 pub data Query {

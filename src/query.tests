@@ -1,3 +1,4 @@
+import ./number
 import ./schema { Refused }
 
 fn bare(column: Str) -> Name { Name { table_name: none, column } }
@@ -53,4 +54,71 @@ test complaint {
   "select * from h skyline of a min b" => "line 1, column 34: expected the end"
   "select * from h where a is 1"       => "line 1, column 25: expected =, !=, <, <=, > or >="
   "select * from h where a = 'x"       => "line 1, column 27: a quote isn't closed"
+}
+
+fn parse_formula(text: Str) -> Formula {
+  parse_whole(text, (edit scanner) => read_formula(edit scanner))
+}
+
+// Every column is blank here. A formula that's refused gives its message.
+fn worked_out(text: Str) -> Text {
+  parsed = parse_formula(text) catch Refused(refused) { return refused.message }
+  operands = parsed.operands.map(each => if each is :number(written) {
+    number.ordinal(written)
+  } else {
+    none
+  })
+
+  formula.evaluate(parsed.steps, operands).map(value => number.text(value)) else "unknown"
+}
+
+test worked_out {
+  "1 + 2 * 3"                              => "7"
+  "(1 + 2) * 3"                            => "9"
+  "10-4-3+1"                               => "4"
+  "24 / 4 / 2 * 3"                         => "9"
+  "1 / 3 * 3"                              => "0.99999999999999999"
+  "2e-1-1E+1+.5"                           => "-9.3"
+  "-2 + 3"                                 => "1"
+  "2 * -(1 - 4) - - -1 + +2"               => "7"
+  "-0"                                     => "0"
+  "LEAST(3, 1, 2) + Greatest (10, 20, 30)" => "31"
+  "abs(1 - 3) * abs(2)"                    => "4"
+  "round(2 / 3, 2 )"                       => "0.67"
+  "distance(59.3, 18.85, 59.48, 18.815)"   => "10.85"
+  "0 * distance"                           => "unknown"
+  "least(1, h.depth)"                      => "unknown"
+  "greatest(1 / 0, 1)"                     => "unknown"
+  "4e50 * 3 / 1e48"                        => "unknown"
+  "1 +"                                    => "line 1, column 4: expected a number, a name or ("
+  "1 + sqrt(2)"                            => "line 1, column 5: there's no function called sqrt"
+  "h.abs(2)"                               => "line 1, column 1: there's no function called h.abs"
+  "least(1)"                               => "line 1, column 1: least takes two or more values"
+  "greatest()"                             => "line 1, column 1: greatest takes two or more values"
+  "abs(1, 2)"                              => "line 1, column 1: abs takes one value"
+}
+
+test "round and distance take just their own arguments" {
+  places = each("", ", 18", ", -1", ", 1.5", ", 1 + 1", ", fee", ", 1, 2", ", 99999999999999999999")
+  expect worked_out("round(1{places})")
+    == "line 1, column 1: round takes a value, and its places as a whole number from 0 to 17"
+  expect worked_out("distance(1, 2, 3{each("", ", 4, 5")})")
+    == "line 1, column 1: distance takes four values: lat1, lon1, lat2, lon2"
+}
+
+test "a formula has to be whole" {
+  expect parse_formula(each("", "(1", "abs(1", "1)", "1 2", "least(1, 2,)")) fails Refused { .. }
+}
+
+test "a formula nests 100 deep, and no deeper" {
+  opening = each("(", "-(", "abs(", "least(1, ")
+  expect worked_out("{opening.repeat(100)}1{")".repeat(100)}") == "1"
+  depth = each(101, 50_000)
+  expect worked_out("{opening.repeat(depth)}1{")".repeat(depth)}")
+    .ends_with("a formula can't be nested more than 100 deep")
+}
+
+test "a long formula isn't a deep one" {
+  expect worked_out("0{"+(1)".repeat(50_000)}") == "50000"
+  expect worked_out("{"-".repeat(50_001)}1") == "-1"
 }
