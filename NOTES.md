@@ -44,4 +44,5 @@ None.
 - A number in a formula is spelled as in a condition, so `+2` and `.5e1` will do. The places of `round` are just digits.
 - Parentheses and calls nest up to 100 deep, and deeper ones are refused. A formula's length has no limit.
 - A name from `let` is spelled like a column's, and belongs to no table, so `harbors.cost` is refused.
-- A formula reads the tables that its columns and earlier names do. If any formula reads both, nothing is pruned.
+- A formula reads the tables that its columns and earlier names do. If a measure or a condition uses
+  one that reads both, nothing is pruned.

@@ -1,9 +1,10 @@
 // Finds the choices that meet a query's hard conditions. Only these are ever compared.
 import ./choice { Choice }
+import ./definition
 import ./join { Half }
 import ./pruner { Pruner }
 import ./row_file { RowFile }
-import ./screen { Screen, costs_on, pair_conditions, suits_alone }
+import ./screen { Screen, can_prune, costs_on, pair_conditions, suits_alone }
 import ./search { Search }
 import ./sorter
 
@@ -17,10 +18,14 @@ pub fn for_each<E>(search: Search, visit: fn(take Choice) fails E) {
   left = sorted_halves(search, Screen.new(search.plan, :left))
   right = sorted_halves(search, Screen.new(search.plan, :right))
   conditions = pair_conditions(search.plan)
+  measures = search.plan.measures.filter(measure => measure.field.side == :both)
   var joined_count = 0, suitable_count = 0
-  join.each_pair(left, right, search.database, search.settings.buffer, row => {
+  join.each_pair(left, right, search.database, search.settings.buffer, pair => {
     joined_count += 1
+    var row = pair
+    definition.work_out(search.plan.definitions, :both, edit row)
     if conditions.all(condition => condition.holds(row)) {
+      for measure in measures { row.costs.push(measure.cost(row)) }
       suitable_count += 1
       visit(row)
     }
@@ -35,11 +40,13 @@ fn each_suitable<E>(search: Search, screen: Screen, visit: fn(take Choice) fails
   var read_count = 0, suitable_count = 0
   search.files[Int(side)].each(stored => {
     read_count += 1
-    var row = match side {
-      :left => Choice { costs: [], origin: (read_count, 0), cells: (stored.cells, []) }
-      :right => Choice { costs: [], origin: (0, read_count), cells: ([], stored.cells) }
+    var row = if side is :left {
+      Choice { costs: [], origin: (read_count, 0), cells: (stored.cells, []) }
+    } else {
+      Choice { costs: [], origin: (0, read_count), cells: ([], stored.cells) }
     }
 
+    definition.work_out(search.plan.definitions, side, edit row)
     if screen.admits(row) {
       row.costs = screen.costs(row)
       suitable_count += 1
@@ -72,14 +79,11 @@ fn sorted_halves(search: Search, screen: Screen) -> RowFile<Half> {
     if screen.half(row) is some(half) { sorting.add(half) }
   })
 
+  prunes = search.settings.prunes and can_prune(search.plan)
   var sorted = row_file.scratch<Half>(search.database)
   var pruner = Pruner.new(search.settings.window), pruned_count = 0
   sorting.drain(half => {
-    if not search.settings.prunes or pruner.keeps(half) {
-      sorted.add(half)
-    } else {
-      pruned_count += 1
-    }
+    if not prunes or pruner.keeps(half) { sorted.add(half) } else { pruned_count += 1 }
   })
 
   search.note("{search.plan.tables[Int(screen.side)].name}: {pruned_count} pruned before the join")

@@ -4,8 +4,11 @@ import ./dominance { dominates, is_no_worse }
 
 // A choice has a row from the query's left table, its right table or both. Each pair below has 0 or
 // [] for a table that it has no row from. Choices sort by their costs.
+//
+// A row's stored cells are followed by those that the query works out from it. Any that are worked
+// out from both rows go with the right one's, since a third list would slow down every query.
 pub data Choice {
-  costs: List<Int>,    // The left table's measures come first.
+  costs: List<Int>,    // The left table's measures, then the right's, and then the pair's.
   origin: (Int, Int),  // Each row's number in its table, from 1.
   cells: (List<Text>, List<Text>),
 }

@@ -1,15 +1,25 @@
 // A query whose names have been looked up and whose types have been checked.
 import ./choice { Choice }
-import ./number
+import ./definition { Definition }
+import ./number { Ordinal }
 import ./query { Comparison, Goal, Name, Query }
 import ./schema { Kind, Refused }
 import ./store { Table }
 import ./suitability { cost_in, meets, mentions, mentions_side }
 
-pub type Side = left | right
+// Which table a value comes from. Only a formula's can come from both.
+pub type Side = left | right | both
+pub type TableSide = Side where it is not :both
 
-pub fn Side.other(self) -> Side {
+pub fn Side.other(self) -> TableSide {
+  require self is not :both
+
   if self is :left { :right } else { :left }
+}
+
+// The row that a value is kept with.
+pub fn Side.keeper(self) -> TableSide {
+  if self is :left { :left } else { :right }
 }
 
 pub data Field { side: Side, position: Int, kind: Kind, label: Text }
@@ -18,10 +28,12 @@ pub data Measure { field: Field, goal: Goal }
 pub data Condition { first: Term, comparison: Comparison, second: Term, written: Text }
   where first.kind() == second.kind()
 
-pub type Term = field(Field) | number(Int) | text(Text)
+// A number is unknown if it's the name of a formula such as `1 / 0`.
+pub type Term = field(Field) | number(Ordinal?) | text(Text)
 
 pub data Plan {
   tables: List<Table>,  // The left table, and then the right one if there's a join.
+  definitions: List<Definition>,
   selected: List<Field>,
   keys: List<(Field, Field)>,  // Each pair is a left field and the right one that it has to equal.
   conditions: List<Condition>,
@@ -31,22 +43,35 @@ pub data Plan {
     pair.0.side is :left and pair.1.side is :right and pair.0.kind == pair.1.kind
   }
 
+// What a name can refer to.
+data Scope { tables: [Table], definitions: [Definition] }
+
 // `tables` are the ones that the query names, in its order.
 pub fn make(asked: Query, tables: [Table]) -> Plan {
   if tables.size == 2 and tables[0].name == tables[1].name {
     fail Refused { message: "a table can't be joined to itself" }
   }
 
+  check_new_names(asked, tables)
+  var definitions = List<Definition>()
+  for at, written in asked.definitions {
+    refuse_early_use(written, asked.definitions[at..])
+    bound = bind_definition(Scope { tables, definitions }, written)
+    definitions.push(bound)
+  }
+
+  scope = Scope { tables, definitions }
   Plan {
     tables,
+    definitions,
     selected: if asked.selected is some(names) {
-      names.map(name => find_field(tables, name))
+      names.map(name => scope.find_field(name))
     } else {
-      all_fields(tables)
+      all_fields(tables) + definitions.map(each => each.field)
     },
     keys: if asked.join is some(join) { join.keys.map(pair => bind_key(tables, pair)) } else { [] },
-    conditions: asked.conditions.map(condition => bind_condition(tables, condition)),
-    measures: asked.measures.map(measure => bind_measure(tables, measure)),
+    conditions: asked.conditions.map(condition => bind_condition(scope, condition)),
+    measures: asked.measures.map(measure => bind_measure(scope, measure)),
   }
 }
 
@@ -64,7 +89,15 @@ fn all_fields(tables: [Table]) -> List<Field> {
   fields
 }
 
-fn find_field(tables: [Table], name: Name) -> Field {
+fn Scope.find_definition(self, name: Name) -> read Definition? {
+  @definitions.first_where(each => name.is_just(each.field.label))
+}
+
+fn Scope.find_field(self, name: Name) -> Field {
+  if @find_definition(name) is some(found) { found.field } else { find_column(@tables, name) }
+}
+
+fn find_column(tables: [Table], name: Name) -> Field {
   matches = all_fields(tables).filter(field => {
     owner = tables[Int(field.side)]
     is_in_table = name.table_name is none or name.table_name == owner.name
@@ -80,8 +113,54 @@ fn find_field(tables: [Table], name: Name) -> Field {
   }
 }
 
+fn check_new_names(asked: Query, tables: [Table]) {
+  for at, written in asked.definitions {
+    name = written.name
+    schema.check_name(name)
+    if tables.first_where(each => each.columns.any(column => column.name == name)) is some(owner) {
+      fail Refused { message: "{name} is already a column of {owner.name}" }
+    }
+
+    if asked.definitions[..at].any(earlier => earlier.name == name) {
+      fail Refused { message: "{name} is already defined" }
+    }
+
+    if asked.join is some(join) and join.keys.any(((a, b)) => a.is_just(name) or b.is_just(name)) {
+      fail Refused { message: "{name} is defined by let, so it can't be used in on" }
+    }
+  }
+}
+
+fn refuse_early_use(written: query.Definition, undefined: [query.Definition]) {
+  for operand in written.formula.operands {
+    if operand is :column(name) and undefined.any(each => name.is_just(each.name)) {
+      fail Refused { message: "{name.text()} is used before it's defined" }
+    }
+  }
+}
+
+fn bind_definition(scope: Scope, written: query.Definition) -> Definition {
+  operands = written.formula.operands.map(operand => bind_number(scope, operand))
+  side = definition.side_of(operands)
+  position = scope.tables[Int(side.keeper())].columns.size
+    + scope.definitions.count(earlier => earlier.field.side.keeper() == side.keeper())
+  field = Field { side, position, kind: :number, label: written.name }
+  Definition.new(field, operands, written.formula.steps)
+}
+
+fn bind_number(scope: Scope, operand: query.Operand) -> Term {
+  term = bind_term(scope, operand)
+  written = match term {
+    :field(field) if field.kind is :text => field.label
+    :text(text) => "'{text}'"
+    else => return term
+  }
+
+  fail Refused { message: "{written} is text, so it can't be in a formula" }
+}
+
 fn bind_key(tables: [Table], names: (Name, Name)) -> (Field, Field) {
-  (first, second) = (find_field(tables, names.0), find_field(tables, names.1))
+  (first, second) = (find_column(tables, names.0), find_column(tables, names.1))
   written = "{names.0.text()} = {names.1.text()}"
   if first.side == second.side {
     fail Refused { message: "{written} needs a column from each table" }
@@ -91,8 +170,8 @@ fn bind_key(tables: [Table], names: (Name, Name)) -> (Field, Field) {
   if first.side is :left { (first, second) } else { (second, first) }
 }
 
-fn bind_measure(tables: [Table], measure: query.Measure) -> Measure {
-  field = find_field(tables, measure.name)
+fn bind_measure(scope: Scope, measure: query.Measure) -> Measure {
+  field = scope.find_field(measure.name)
   if field.kind is :text {
     fail Refused { message: "{field.label} is text, so it can't be a measure" }
   }
@@ -100,15 +179,25 @@ fn bind_measure(tables: [Table], measure: query.Measure) -> Measure {
   Measure { field, goal: measure.goal }
 }
 
-pub fn bind_condition(tables: [Table], condition: query.Condition) -> Condition {
-  (first, second) = (bind_term(tables, condition.first), bind_term(tables, condition.second))
+// Looks up other conditions than the query's own.
+pub fn Plan.bind_conditions(self, conditions: [query.Condition]) -> List<Condition> {
+  scope = Scope { tables: @tables, definitions: @definitions }
+  conditions.map(condition => bind_condition(scope, condition))
+}
+
+fn bind_condition(scope: Scope, condition: query.Condition) -> Condition {
+  (first, second) = (bind_term(scope, condition.first), bind_term(scope, condition.second))
   if first.kind() != second.kind() { fail mixed_kinds(condition.written) }
   Condition { first, comparison: condition.comparison, second, written: condition.written }
 }
 
-fn bind_term(tables: [Table], operand: query.Operand) -> Term {
+fn bind_term(scope: Scope, operand: query.Operand) -> Term {
   match operand {
-    :column(name) => :field(find_field(tables, name))
+    :column(name) => if scope.find_definition(name) is some(found) {
+      found.term()
+    } else {
+      :field(find_column(scope.tables, name))
+    }
     :text(text) => :text(text)
     :number(text) => :number(number.ordinal(text)
       else fail Refused { message: "{text} isn't {number.description}" })
@@ -134,10 +223,10 @@ pub fn Field.cell(self, row: Choice) -> Str {
 }
 
 // Returns none if the cell is blank.
-pub fn Field.ordinal(self, row: Choice) -> number.Ordinal? {
+pub fn Field.ordinal(self, row: Choice) -> Ordinal? {
   cell = @cell(row)
   if cell.is_empty() { return none }
-  number.ordinal(cell) else panic("numbers are checked when they're loaded")
+  number.ordinal(cell) else panic("numbers are checked when they're loaded or worked out")
 }
 
 pub fn Measure.cost(self, row: Choice) -> Int {
@@ -146,13 +235,13 @@ pub fn Measure.cost(self, row: Choice) -> Int {
   cost_of(@field.ordinal(row), @goal)
 }
 
-fn cost_of(value: number.Ordinal?, goal: Goal) -> Int {
+fn cost_of(value: Ordinal?, goal: Goal) -> Int {
   known = value else return Int.max_value()
   if goal is :min { known } else { -known }
 }
 
 // Whichever way a measure points, its better value costs less, and an unknown one costs most.
-pub proof fn better_costs_less(low: number.Ordinal, high: number.Ordinal, goal: Goal) {
+pub proof fn better_costs_less(low: Ordinal, high: Ordinal, goal: Goal) {
   claim (cost_of(low, :min) < cost_of(high, :min)) == (low < high)
   claim (cost_of(high, :max) < cost_of(low, :max)) == (low < high)
   claim cost_of(low, goal) < cost_of(none, goal)
@@ -173,7 +262,7 @@ pub fn Condition.fields_on(self, side: Side) -> List<Field> {
 pub fn Condition.reads(self, side: Side) -> Bool {
   claim result == mentions_side(self, side)
 
-  not @fields_on(side).is_empty()
+  not @fields_on(side).is_empty() or not @fields_on(:both).is_empty()
 }
 
 // A blank cell fails every condition.
@@ -195,11 +284,11 @@ pub fn Condition.holds(self, row: Choice) -> Bool {
   }
 }
 
-fn Term.known_ordinal(self, row: Choice) -> Int? {
+pub fn Term.known_ordinal(self, row: Choice) -> Ordinal? {
   match self {
     :field(field) => try field.ordinal(row)
     :number(ordinal) => ordinal
-    :text(_) => panic("both sides of a condition are of one kind")
+    :text(_) => panic("text is refused wherever a number is needed")
   }
 }
 

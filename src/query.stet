@@ -2,6 +2,7 @@
 //
 //     select * | COLUMN, ...
 //     from TABLE [join TABLE on COLUMN = COLUMN and ...]
+//     [let NAME = FORMULA, ...]
 //     [where CONDITION and ...]
 //     skyline of COLUMN min | max, ...
 //
@@ -17,12 +18,14 @@ pub data Query {
   selected: List<Name>?,  // This is none for `*`.
   table_name: Text,
   join: Join?,
+  definitions: List<Definition>,
   conditions: List<Condition>,
   measures: List<Measure>,
 }
 
 pub data Name { table_name: Text?, column: Text }
 pub data Join { table_name: Text, keys: List<(Name, Name)> }
+pub data Definition { name: Text, formula: Formula }
 pub data Measure { name: Name, goal: Goal }
 pub type Goal = min | max
 
@@ -42,6 +45,9 @@ pub table Comparison | symbol: Str {
 pub fn Name.text(self) -> Text {
   if @table_name is some(qualifier) { "{qualifier}.{@column}" } else { @column }
 }
+
+// It's this word, with no table before it.
+pub fn Name.is_just(self, word: Str) -> Bool { @table_name is none and @column == word }
 
 pub fn parse(text: Str) -> Query {
   parse_whole(text, (edit scanner) => read_query(edit scanner))
@@ -69,10 +75,18 @@ fn read_query(edit scanner: Scanner) -> Query {
   expect_keyword(edit scanner, "from")
   table_name = read_word(edit scanner, "a table")
   join = if eat_keyword(edit scanner, "join") { some(read_join(edit scanner)) } else { none }
+  definitions = if eat_keyword(edit scanner, "let") { read_definitions(edit scanner) } else { [] }
   conditions = if eat_keyword(edit scanner, "where") { read_conditions(edit scanner) } else { [] }
   expect_keyword(edit scanner, "skyline")
   expect_keyword(edit scanner, "of")
-  Query { selected, table_name, join, conditions, measures: read_measures(edit scanner) }
+  Query {
+    selected,
+    table_name,
+    join,
+    definitions,
+    conditions,
+    measures: read_measures(edit scanner),
+  }
 }
 
 fn read_names(edit scanner: Scanner) -> List<Name> {
@@ -89,6 +103,16 @@ fn read_join(edit scanner: Scanner) -> Join {
     scanner.expect_token("=")
     join.keys.push((first, read_name(edit scanner)))
     if not eat_keyword(edit scanner, "and") { return join }
+  }
+}
+
+fn read_definitions(edit scanner: Scanner) -> List<Definition> {
+  var definitions = List<Definition>()
+  loop {
+    name = read_word(edit scanner, "a name")
+    scanner.expect_token("=")
+    definitions.push(Definition { name, formula: read_formula(edit scanner) })
+    if not scanner.eat_token(",") { return definitions }
   }
 }
 

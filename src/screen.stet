@@ -4,7 +4,7 @@ part proofs/screen
 import ./choice { Choice }
 import ./join { Half }
 import ./key
-import ./plan { Condition, Field, Measure, Plan, Side }
+import ./plan { Condition, Field, Measure, Plan, Side, TableSide }
 import ./suitability {
   cells_on, cost_in, is_candidate, is_joined, is_same_value, meets, meets_all, mentions,
   mentions_side,
@@ -12,7 +12,7 @@ import ./suitability {
 
 pub type Screen {
   pub readonly plan: ProofOnly<Plan>,
-  pub readonly side: Side,
+  pub readonly side: TableSide,
   conditions: List<Condition>,
   measures: List<Measure>,
   key_fields: List<Field>,
@@ -59,7 +59,7 @@ pub spec fn costs_on(row: Choice, plan: Plan, side: Side) -> [Int] {
   plan.measures.filter(measure => measure.field.side == side).map(measure => cost_in(row, measure))
 }
 
-pub fn Screen.new(plan: Plan, side: Side) -> Screen {
+pub fn Screen.new(plan: Plan, side: TableSide) -> Screen {
   claim result.plan == plan and result.side == side
 
   Screen {
@@ -79,6 +79,12 @@ pub fn pair_conditions(plan: Plan) -> List<Condition> {
   }
 
   plan.conditions.filter(condition => condition.reads(:left) and condition.reads(:right))
+}
+
+// A formula of both tables can favor any row, however that does on its own table's measures.
+pub fn can_prune(plan: Plan) -> Bool {
+  plan.measures.all(measure => measure.field.side is not :both)
+    and plan.conditions.all(condition => condition.fields_on(:both).is_empty())
 }
 
 pub fn Screen.admits(self, row: Choice) -> Bool {

@@ -60,7 +60,7 @@ pub spec fn cost_in(row: Choice, measure: Measure) -> Int {
 pub spec fn number_in(row: Choice, term: Term) -> Int? {
   match term {
     :field(field) => try number.ordinal(try filled_cell(row, field))
-    :number(ordinal) => ordinal
+    :number(ordinal) => try ordinal
     :text(_) => none
   }
 }
@@ -87,6 +87,6 @@ pub spec fn mentions(condition: Condition, field: Field) -> Bool {
 }
 
 pub spec fn mentions_side(condition: Condition, side: Side) -> Bool {
-  (condition.first is :field(first) and first.side == side)
-    or (condition.second is :field(second) and second.side == side)
+  (condition.first is :field(first) and (first.side == side or first.side is :both))
+    or (condition.second is :field(second) and (second.side == side or second.side is :both))
 }

@@ -89,7 +89,7 @@ fn matching_choices(search: Search, about: Str) -> RowFile<Choice> {
     fail Refused { message: "in the choice, {refused.message}" }
   }
 
-  conditions = written.map(condition => plan.bind_condition(search.plan.tables, condition))
+  conditions = search.plan.bind_conditions(written)
 
   // The query's own conditions and pruning would hide the very rows that are being asked about.
   var unsorted = row_file.scratch<Choice>(search.database)

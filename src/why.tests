@@ -66,7 +66,15 @@ fn tied_row(number: Int) -> Choice { Choice { costs: [1], origin: (number, 0), c
 
 test "a choice that the answer has lost isn't called unbeaten, even if its twin is there" {
   sim.allow_panics(1)
-  anything = Plan { tables: [], selected: [], keys: [], conditions: [], measures: [] }
+  anything = Plan {
+    tables: [],
+    definitions: [],
+    selected: [],
+    keys: [],
+    conditions: [],
+    measures: [],
+  }
+
   var inquiry = Inquiry { row: tied_row(2) }
   expect not inquiry.consider(tied_row(1))
   expect tasks.isolated(() => verdict(anything, inquiry)) fails tasks.StopReport { .. }
