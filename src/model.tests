@@ -23,7 +23,23 @@ table Kind | first: Int | count: Int {
 type Place = Int where 0 <= it <= 2
 
 // A column is given by its place among those of the kind that's being compared.
-type Term = harbor(Place) | mooring(Place) | constant(Value)
+type Term = harbor(Place) | mooring(Place) | constant(Value) | named(Place)
+
+// A harbor's column stands in for a name that isn't defined yet, or where text is needed.
+fn Term.usable(self, kind: Kind, defined: Int) -> Term {
+  if self is :named(place) and (kind is :text or place >= defined) { :harbor(place) } else { self }
+}
+
+table Operation | pattern: Str {
+  sum           | "A + B"
+  gap           | "abs(A - B)"
+  product       | "-A * B"
+  quotient      | "round(A / B, 0)"
+  least         | "least(A, B)"
+  greatest      | "greatest(A, 0, B)"
+}
+
+data Formula { operation: Operation, first: Term, second: Term }
 
 table Sign | symbol: Str {
   at_most  | "<="
@@ -35,7 +51,7 @@ table Sign | symbol: Str {
 }
 
 data Rule { kind: Kind, first: Term, sign: Sign, second: Term }
-data Measure { is_of_harbor: Bool, place: Place, is_max: Bool }
+data Measure { is_of_harbor: Bool, place: Place, is_max: Bool, is_named: Bool = false }
 
 table Source | text: Str                              | keys: List<Int> {
   by_number  | "harbors join moorings on id = harbor" | [0]
@@ -44,6 +60,7 @@ table Source | text: Str                              | keys: List<Int> {
   one_table  | "berths"                               | [0]
 }
 
+type Formulas = List<Formula> where it.size <= 3
 type Rules = List<Rule> where it.size <= 3
 type Measures = List<Measure> where 1 <= it.size <= 4
 
@@ -51,12 +68,13 @@ pub data Trip {
   harbors: List<Cells>,
   moorings: List<Cells>,
   source: Source,
+  formulas: Formulas = [],
   rules: Rules,
   measures: Measures,
 }
 
-// A joined pair of rows, with their numbers from 1.
-pub data Berth { numbers: (Int, Int), harbor: Cells, mooring: Cells }
+// A joined pair of rows, with their numbers from 1, and the value of each formula.
+pub data Berth { numbers: (Int, Int), harbor: Cells, mooring: Cells, named: List<Int?> = [] }
 
 pub fn Trip.is_joined(self) -> Bool { @source is not :one_table }
 
@@ -65,7 +83,9 @@ pub fn Trip.berths(self) -> List<Berth> {
   for i, harbor in @harbors {
     for j, mooring in @moorings {
       if @source.keys.all(key => harbor[key] is not none and harbor[key] == mooring[key]) {
-        berths.push(Berth { numbers: (i + 1, j + 1), harbor, mooring })
+        var berth = Berth { numbers: (i + 1, j + 1), harbor, mooring }
+        for formula in @formulas { berth.named.push(formula.value(berth)) }
+        berths.push(berth)
       }
     }
   }
@@ -75,11 +95,24 @@ pub fn Trip.berths(self) -> List<Berth> {
 
 fn Kind.position(self, place: Place) -> Int { @first + place % @count }
 
-fn Term.value(self, kind: Kind, berth: Berth) -> Value? {
-  match self {
-    :harbor(place) => berth.harbor[kind.position(place)]
-    :mooring(place) => berth.mooring[kind.position(place)]
+fn Term.value(self, kind: Kind, berth: Berth) -> Int? {
+  match @usable(kind, berth.named.size) {
+    :harbor(place) => try berth.harbor[kind.position(place)]
+    :mooring(place) => try berth.mooring[kind.position(place)]
     :constant(value) => value
+    :named(place) => berth.named[place]
+  }
+}
+
+fn Formula.value(self, berth: Berth) -> Int? {
+  (a, b) = (try @first.value(:number, berth), try @second.value(:number, berth))
+  match @operation {
+    :sum => a + b
+    :gap => (a - b).abs()
+    :product => -a * b
+    :quotient => a.mul_div(1, b, :half_up)
+    :least => min(a, b)
+    :greatest => max(max(a, 0), b)
   }
 }
 
@@ -98,16 +131,17 @@ fn Rule.allows(self, berth: Berth) -> Bool {
 
 // Returns the rules that it breaks, as they're written.
 pub fn Trip.broken_rules(self, berth: Berth) -> List<Text> {
-  @rules.filter(rule => not rule.allows(berth)).map(rule => rule.text())
+  @rules.filter(rule => not rule.allows(berth)).map(rule => rule.text(@formulas.size))
 }
 
 fn Measure.term(self) -> Term {
+  if @is_named { return :named(@place) }
   if @is_of_harbor { :harbor(@place) } else { :mooring(@place) }
 }
 
 // Higher is better.
 fn Measure.merit(self, berth: Berth) -> Int {
-  value = @term().value(:number, berth) else return -99
+  value = @term().value(:number, berth) else return Int.min_value()
   if @is_max { value } else { -value }
 }
 
@@ -125,18 +159,26 @@ pub fn Trip.expected_csv(self) -> Text {
   "h,m\n" + @unbeaten().map(berth => "{berth.numbers.0},{berth.numbers.1}\n").join("")
 }
 
-fn Term.text(self, kind: Kind) -> Text {
-  match self {
+fn Term.text(self, kind: Kind, defined: Int) -> Text {
+  match @usable(kind, defined) {
+    :named(place) => "n{place}"
     :harbor(place) => harbor_columns[kind.position(place)]
     :mooring(place) => mooring_columns[kind.position(place)]
     :constant(value) => if kind is :text { "'{words[value + 1]}'" } else { "{value}" }
   }
 }
 
-fn Rule.text(self) -> Text { "{@first.text(@kind)} {@sign.symbol} {@second.text(@kind)}" }
+fn Formula.text(self, defined: Int) -> Text {
+  (a, b) = (@first.text(:number, defined), @second.text(:number, defined))
+  "n{defined} = {@operation.pattern.replace("A", a).replace("B", b)}"
+}
 
-fn Measure.text(self) -> Text {
-  "{@term().text(:number)} {if @is_max { "max" } else { "min" }}"
+fn Rule.text(self, defined: Int) -> Text {
+  "{@first.text(@kind, defined)} {@sign.symbol} {@second.text(@kind, defined)}"
+}
+
+fn Measure.text(self, defined: Int) -> Text {
+  "{@term().text(:number, defined)} {if @is_max { "max" } else { "min" }}"
 }
 
 // This is quoted for a command line.
@@ -144,11 +186,13 @@ pub fn Trip.query(self) -> Text {
   conditions = if @rules.is_empty() {
     ""
   } else {
-    "where {@rules.map(rule => rule.text()).join(" and ")}"
+    "where {@rules.map(rule => rule.text(@formulas.size)).join(" and ")}"
   }
 
-  measures = @measures.map(measure => measure.text()).join(", ")
-  "\"select h, m from {@source.text} {conditions} skyline of {measures}\""
+  formulas = List.filled_by(@formulas.size, i => @formulas[i].text(i))
+  definitions = if formulas.is_empty() { "" } else { "let {formulas.join(", ")}" }
+  measures = @measures.map(measure => measure.text(@formulas.size)).join(", ")
+  "\"select h, m from {@source.text} {definitions} {conditions} skyline of {measures}\""
 }
 
 // Every third row spells its numbers another way.
@@ -218,6 +262,27 @@ pub fn crowded_trip(seed: u64) -> Trip {
       is_max: rng.below(2) == 0,
     }),
   }
+}
+
+// Its formulas read either table, both or neither, and its rules and measures often use them.
+pub fn crowded_trip_with_formulas(seed: u64) -> Trip {
+  var trip = crowded_trip(seed), rng = random.new(~seed)
+  trip.formulas = List.filled_by(3, defined => Formula {
+    operation: Operation.all[rng.below(6)],
+    first: if defined > 0 and rng.below(2) == 0 {
+      :named(rng.below(defined))
+    } else {
+      draw_term(edit rng)
+    },
+    second: draw_term(edit rng),
+  })
+
+  for edit rule in trip.rules {
+    if rng.below(2) == 0 { (rule.kind, rule.first) = (:number, :named(rng.below(3))) }
+  }
+
+  for edit measure in trip.measures { measure.is_named = rng.below(2) == 0 }
+  trip
 }
 
 fn draw_cells(edit rng: random.Rng) -> Cells {

@@ -4,7 +4,7 @@ import server/scenarios { run_command }
 import ./choice { Choice }
 import ./helpers { output, refusal }
 import ./main
-import ./model { Berth, Trip, crowded_trip }
+import ./model { Berth, Trip, crowded_trip, crowded_trip_with_formulas }
 import ./plan { Plan }
 
 fn described(trip: Trip, berths: [Berth], berth: Berth) -> Text {
@@ -56,6 +56,10 @@ fn check_against_model(trip: Trip, room: Room) {
 
 test "every choice gets the model's reason" (seed: u64, room: Room) with scenarios {
   check_against_model(crowded_trip(seed), room)
+}
+
+test "every choice gets the model's reason with formulas" (seed: u64, room: Room) with scenarios {
+  check_against_model(crowded_trip_with_formulas(seed), room)
 }
 
 test "with no moorings, there's no choice to ask about" with scenarios {

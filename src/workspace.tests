@@ -4,7 +4,7 @@ import server/scenarios {
 }
 import ./helpers { files_in, output }
 import ./main
-import ./model { crowded_trip }
+import ./model { Trip, crowded_trip, crowded_trip_with_formulas }
 import ./search { Strategy }
 
 const points = "x,y\n1,5\n2,4\n9,9\n5,2\n3,3\n4,2\n5,1\n3,3\n"
@@ -153,8 +153,7 @@ test "clean leaves a running query alone" with scenarios {
 type Room = Int where 1 <= it <= 3
 type Runs = List<(Strategy, Room)> where it.size <= 5
 
-test "a query can change its settings at every checkpoint" (seed: u64, runs: Runs) with scenarios {
-  trip = crowded_trip(seed)
+fn check_with_pauses(trip: Trip, runs: Runs) {
   scenarios.run(main.main, autostart: false, () => {
     trip.load()
     for (strategy, window) in runs {
@@ -167,6 +166,14 @@ test "a query can change its settings at every checkpoint" (seed: u64, runs: Run
 
     expect output("db query {trip.query()}") == trip.expected_csv()
   })
+}
+
+test "a query can change its settings at every checkpoint" (seed: u64, runs: Runs) with scenarios {
+  check_with_pauses(crowded_trip(seed), runs)
+}
+
+test "so can a query with formulas" (seed: u64, runs: Runs) with scenarios {
+  check_with_pauses(crowded_trip_with_formulas(seed), runs)
 }
 
 // Clean locks a file while it finds out whether that's a leftover.
