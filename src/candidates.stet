@@ -1,10 +1,10 @@
 // Finds the choices that meet a query's hard conditions. Only these are ever compared.
 import ./choice { Choice }
-import ./definition
+import ./definition { hides_no_unknown }
 import ./join { Half }
 import ./pruner { Pruner }
 import ./row_file { RowFile }
-import ./screen { Screen, can_prune, costs_on, pair_conditions, suits_alone }
+import ./screen { Screen, can_prune, costs_on, is_prunable, pair_conditions, suits_alone }
 import ./search { Search }
 import ./sorter
 
@@ -25,7 +25,7 @@ pub fn for_each<E>(search: Search, visit: fn(take Choice) fails E) {
     var row = pair
     definition.work_out(search.plan.definitions, :both, edit row)
     if conditions.all(condition => condition.holds(row)) {
-      for measure in measures { row.costs.push(measure.cost(row)) }
+      row.costs += measures.map(measure => measure.cost(row))
       suitable_count += 1
       visit(row)
     }
@@ -68,6 +68,12 @@ fn sorted_halves(search: Search, screen: Screen) -> RowFile<Half> {
   claim before sorter.Sorter<Half>.add(_, half) {
     half.row.costs == costs_on(half.row, screen.plan, screen.side)
   }
+
+  claim before sorter.Sorter<Half>.add(_, half) {
+    hides_no_unknown(half.row, search.plan.definitions, screen.side)
+  }
+
+  claim before Pruner.keeps(_, _) { is_prunable(search.plan) }
 
   // Every row that the pruner keeps goes on to the join.
   claim if succeeds {

@@ -10,6 +10,12 @@ pub type Operator = add | subtract | multiply | divide | least | greatest
 
 // Returns none if any operand, or the result of any step, is unknown.
 pub fn evaluate(steps: [Step], operands: [Ordinal?]) -> Ordinal? {
+  claim every step in steps {
+    if step is :operand(index) and index < operands.size and operands[index] is none {
+      result is none
+    }
+  }
+
   var stack = List<Ordinal>()
   for step in steps {
     value = try match step {

@@ -57,7 +57,10 @@ spec fn has_digits(mantissa: Int, digits: Int) -> Bool {
 }
 
 // The number `mantissa * 10^power`. Unless that's 0, the mantissa has all 17 digits.
-pub data Parts { mantissa: Int, power: Int }
+pub data Parts { mantissa: Mantissa, power: Power }
+
+pub type Mantissa = Int where -10 * least_mantissa < it < 10 * least_mantissa
+pub type Power = Int where -max_exponent - max_digits < it <= max_exponent
 
 pub fn parts(value: Ordinal) -> Parts {
   if value == 0 { return Parts { mantissa: 0, power: 0 } }
@@ -102,6 +105,8 @@ pub fn drop_digits(count: i128, dropped: Int) -> i128 {
 
 // It has no exponent, and no zeros at the end of a fraction.
 pub fn text(value: Ordinal) -> Text {
+  claim never panics
+
   Parts { mantissa, power } = parts(value)
   sign = if value < 0 { "-" } else { "" }
   if power >= 0 { return "{mantissa}{"0".repeat(power)}" }

@@ -1,6 +1,8 @@
 // One pass over the rows that are still to be judged, by any of the three methods.
 import ./candidates
 import ./choice { Choice, keeps_the_answer }
+import ./definition { hides_no_unknown }
+import ./join
 import ./ranking { Sampler }
 import ./row_file { RowFile, Writer }
 import ./screen { costs_on, suits_together }
@@ -114,6 +116,23 @@ fn each_row<E>(search: Search, input: Input, visit: fn(take Choice) fails E) {
   // It's judged on the query's own measures. In a join, each half got its costs before the sort.
   claim before enter_candidate(row, _) {
     if search.files.size == 1 { row.costs == costs_on(row, search.plan, :left) }
+  }
+
+  claim before enter_candidate(row, _) {
+    if search.files.size != 1 {
+      last join.combine returned pair
+        and row.costs == pair.costs + costs_on(row, search.plan, :both)
+    }
+  }
+
+  // Nothing that's worked out from an unknown passes for known. A half's own values were seen to
+  // before the sort.
+  claim before enter_candidate(row, _) {
+    hides_no_unknown(
+      row,
+      search.plan.definitions,
+      if search.files.size == 1 { :left } else { :both },
+    )
   }
 
   // On one table, every row that the screen admits gets in.

@@ -1,6 +1,6 @@
 // A query whose names have been looked up and whose types have been checked.
 import ./choice { Choice }
-import ./definition { Definition }
+import ./definition { Definition, are_in_order }
 import ./number { Ordinal }
 import ./query { Comparison, Goal, Name, Query }
 import ./schema { Kind, Refused }
@@ -48,18 +48,14 @@ data Scope { tables: [Table], definitions: [Definition] }
 
 // `tables` are the ones that the query names, in its order.
 pub fn make(asked: Query, tables: [Table]) -> Plan {
+  claim if succeeds { are_in_order(result.definitions) }
+
   if tables.size == 2 and tables[0].name == tables[1].name {
     fail Refused { message: "a table can't be joined to itself" }
   }
 
   check_new_names(asked, tables)
-  var definitions = List<Definition>()
-  for at, written in asked.definitions {
-    refuse_early_use(written, asked.definitions[at..])
-    bound = bind_definition(Scope { tables, definitions }, written)
-    definitions.push(bound)
-  }
-
+  definitions = bind_definitions(tables, asked.definitions)
   scope = Scope { tables, definitions }
   Plan {
     tables,
@@ -77,12 +73,15 @@ pub fn make(asked: Query, tables: [Table]) -> Plan {
 
 // A field's label has its table's name only if both tables have such a column.
 fn all_fields(tables: [Table]) -> List<Field> {
+  claim every field in result { field.position < width(tables, [], field.side) }
+
   var fields = List<Field>()
   for index, owner in tables {
+    side: TableSide = Side.all[index]
     for position, column in owner.columns {
       is_shared = tables.count(each => each.columns.any(other => other.name == column.name)) > 1
       label = if is_shared { "{owner.name}.{column.name}" } else { column.name }
-      fields.push(Field { side: Side.all[index], position, kind: column.kind, label })
+      fields.push(Field { side, position, kind: column.kind, label })
     }
   }
 
@@ -131,6 +130,37 @@ fn check_new_names(asked: Query, tables: [Table]) {
   }
 }
 
+fn bind_definitions(tables: [Table], asked: [query.Definition]) -> List<Definition> {
+  claim if succeeds { are_in_order(result) }
+
+  var definitions = List<Definition>()
+  for at, written in asked {
+    invariant are_in_order(definitions) and have_cells(tables, definitions)
+
+    refuse_early_use(written, asked[at..])
+    bound = bind_definition(Scope { tables, definitions }, written)
+    definitions.push(bound)
+  }
+
+  definitions
+}
+
+// How many cells there are in the row that keeps this side's values.
+spec fn width(tables: [Table], definitions: [Definition], side: Side) -> Int {
+  (tables.get(Int(side.keeper()))?.columns.size else 0)
+    + definitions.count(each => each.field.side.keeper() == side.keeper())
+}
+
+spec fn have_cells(tables: [Table], definitions: [Definition]) -> Bool {
+  every each in definitions {
+    each.field.position < width(tables, definitions, each.field.side)
+  }
+}
+
+spec fn Scope.has_cell(self, field: Field) -> Bool {
+  field.position < width(@tables, @definitions, field.side)
+}
+
 fn refuse_early_use(written: query.Definition, undefined: [query.Definition]) {
   for operand in written.formula.operands {
     if operand is :column(name) and undefined.any(each => name.is_just(each.name)) {
@@ -140,6 +170,12 @@ fn refuse_early_use(written: query.Definition, undefined: [query.Definition]) {
 }
 
 fn bind_definition(scope: Scope, written: query.Definition) -> Definition {
+  proved require have_cells(scope.tables, scope.definitions)
+  claim if succeeds {
+    result.looks_back()
+      and result.field.position == width(scope.tables, scope.definitions, result.field.side)
+  }
+
   operands = written.formula.operands.map(operand => bind_number(scope, operand))
   side = definition.side_of(operands)
   position = scope.tables[Int(side.keeper())].columns.size
@@ -149,6 +185,9 @@ fn bind_definition(scope: Scope, written: query.Definition) -> Definition {
 }
 
 fn bind_number(scope: Scope, operand: query.Operand) -> Term {
+  proved require have_cells(scope.tables, scope.definitions)
+  claim if succeeds and result is :field(field) { scope.has_cell(field) }
+
   term = bind_term(scope, operand)
   written = match term {
     :field(field) if field.kind is :text => field.label

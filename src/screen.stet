@@ -4,9 +4,9 @@ part proofs/screen
 import ./choice { Choice }
 import ./join { Half }
 import ./key
-import ./plan { Condition, Field, Measure, Plan, Side, TableSide }
+import ./plan { Condition, Field, Measure, Plan, Side, TableSide, Term }
 import ./suitability {
-  cells_on, cost_in, is_candidate, is_joined, is_same_value, meets, meets_all, mentions,
+  cost_in, filled_cell, is_candidate, is_joined, is_same_value, meets, meets_all, mentions,
   mentions_side,
 }
 
@@ -54,7 +54,7 @@ pub spec fn suits_together(pair: Choice, plan: Plan) -> Bool {
   every condition in plan.conditions { not crosses(condition) or meets(pair, condition) }
 }
 
-// The row's cost on each of the query's measures that's a column of this table.
+// The row's cost on each of the query's measures that comes from this side.
 pub spec fn costs_on(row: Choice, plan: Plan, side: Side) -> [Int] {
   plan.measures.filter(measure => measure.field.side == side).map(measure => cost_in(row, measure))
 }
@@ -82,7 +82,14 @@ pub fn pair_conditions(plan: Plan) -> List<Condition> {
 }
 
 // A formula of both tables can favor any row, however that does on its own table's measures.
+pub spec fn is_prunable(plan: Plan) -> Bool {
+  (every measure in plan.measures { measure.field.side is not :both })
+    and every condition in plan.conditions { not mentions_side(condition, :both) }
+}
+
 pub fn can_prune(plan: Plan) -> Bool {
+  claim result == is_prunable(plan)
+
   plan.measures.all(measure => measure.field.side is not :both)
     and plan.conditions.all(condition => condition.fields_on(:both).is_empty())
 }

@@ -1,14 +1,25 @@
 // Why it's safe to screen, and to prune, one table at a time.
 part of screen
 
-// A pair has this row of one table.
-spec fn has_row(pair: Choice, side: Side, row: Choice) -> Bool {
-  cells_on(pair, side) == cells_on(row, side)
+// A pair has this row of one table, as far as the keys and conditions can tell. It may also have
+// cells that were worked out after the join.
+spec fn has_row(plan: Plan, pair: Choice, side: Side, row: Choice) -> Bool {
+  (every key in plan.keys {
+    agree(pair, side, row, :field(key.0)) and agree(pair, side, row, :field(key.1))
+  })
+    and every each in plan.conditions {
+      agree(pair, side, row, each.first) and agree(pair, side, row, each.second)
+    }
+}
+
+spec fn agree(pair: Choice, side: Side, row: Choice, term: Term) -> Bool {
+  :field(field) = term else return true
+  field.side != side or filled_cell(pair, field) == filled_cell(row, field)
 }
 
 // Between them, the two screens and the test after the join apply every condition, and no other.
 pub proof fn every_condition_is_applied(plan: Plan, left: Choice, right: Choice, pair: Choice) {
-  require has_row(pair, :left, left), has_row(pair, :right, right)
+  require has_row(plan, pair, :left, left), has_row(plan, pair, :right, right)
 
   claim meets_all(pair, plan.conditions)
     == (suits_alone(left, plan, :left)
@@ -16,8 +27,8 @@ pub proof fn every_condition_is_applied(plan: Plan, left: Choice, right: Choice,
       and suits_together(pair, plan))
 }
 
-proof fn own_conditions_carry_over(plan: Plan, side: Side, row: Choice, pair: Choice) {
-  require has_row(pair, side, row)
+proof fn own_conditions_carry_over(plan: Plan, side: TableSide, row: Choice, pair: Choice) {
+  require has_row(plan, pair, side, row)
 
   claim suits_alone(row, plan, side) == suits_alone(pair, plan, side)
 }
@@ -32,7 +43,7 @@ pub proof fn equal_keys_are_the_join(
 ) {
   require lefts.side is :left, rights.side is :right, lefts.plan == rights.plan
   require lefts.describes(left), rights.describes(right)
-  require has_row(pair, :left, left.row), has_row(pair, :right, right.row)
+  require has_row(lefts.plan, pair, :left, left.row), has_row(lefts.plan, pair, :right, right.row)
 
   claim (left.key == right.key) == is_joined(pair, lefts.plan)
 
@@ -45,7 +56,7 @@ pub proof fn equal_keys_are_the_join(
 
 // A row that's left out for a blank couldn't have been in the answer.
 pub proof fn a_blank_costs_no_candidate(screen: Screen, row: Choice, pair: Choice) {
-  require has_row(pair, screen.side, row), is_candidate(pair, screen.plan)
+  require has_row(screen.plan, pair, screen.side, row), is_candidate(pair, screen.plan)
 
   claim screen.has_values(row)
 }
@@ -62,9 +73,10 @@ pub proof fn a_rival_makes_a_suitable_pair(
   require screen.describes(rival),
     screen.describes(dropped),
     suits_alone(rival.row, screen.plan, screen.side)
-  require rival.key == dropped.key, rival.compared == dropped.compared
-  require has_row(lost, screen.side, dropped.row), has_row(swapped, screen.side, rival.row)
-  require has_row(swapped, other_side(screen.side), lost)
+  require is_prunable(screen.plan), rival.key == dropped.key, rival.compared == dropped.compared
+  require has_row(screen.plan, lost, screen.side, dropped.row)
+  require has_row(screen.plan, swapped, screen.side, rival.row)
+  require has_row(screen.plan, swapped, other_side(screen.side), lost)
 
   claim if is_candidate(lost, screen.plan) { is_candidate(swapped, screen.plan) }
 
