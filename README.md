@@ -2,8 +2,8 @@
 
 `skyline` keeps tables in a folder, and finds the rows that nothing else beats. One row beats another
 if it's no worse on every measure that you choose, and better on at least one. It joins two tables,
-spills to disk what doesn't fit in a small window, checkpoints each pass, and can say what beat any
-choice that it left out.
+works out measures of your own, spills to disk what doesn't fit in a small window, checkpoints each
+pass, and can say what beat any choice that it left out.
 
 ## Try it
 Build it with `stet build -o tmp/skyline`. The example's figures are made up, so don't navigate by them.
@@ -54,6 +54,7 @@ damaged or can't be read or written, and 4 for a paused query.
 ```text
 select * | COLUMN, ...
 from TABLE [join TABLE on COLUMN = COLUMN and ...]
+[let NAME = FORMULA, ...]
 [where CONDITION and ...]
 skyline of COLUMN min | max, ...
 ```
@@ -79,6 +80,53 @@ Joining 500,000 harbors to 3,000,000 moorings on four measures took 6 s and 42 M
 the rows times the size of the answer, so it's slow when little is beaten: 200,000 rows whose four
 measures all pulled against each other took 20 s, and a million didn't finish in 200 s.
 
+## Measures of your own
+`let` works out numbers for your boat, from where it lies today. Here any depth past 2.5 m counts for nothing.
+
+```sh
+tmp/skyline tmp/today create harbors id:number name:text fee:number distance:number lat:number lon:number
+tmp/skyline tmp/today create moorings harbor:number kind:text depth:number per_meter:number
+tmp/skyline tmp/today load harbors example/today/harbors.csv
+tmp/skyline tmp/today load moorings example/today/moorings.csv
+
+mine='select name, kind, cost, away
+      from harbors join moorings on id = harbor
+      let cost = fee + per_meter * 1.5,
+          away = distance(59.3, 18.85, lat, lon),
+          enough = least(depth, 2.5)
+      where away <= 15
+      skyline of cost min, away min, enough max'
+tmp/skyline tmp/today query "$mine"
+tmp/skyline tmp/today why "$mine" "cost = 445"
+```
+```text
+name,kind,cost,away
+Finnhamn,jetty,330,10.85
+Finnhamn,buoy,330,10.85
+Sandhamn,jetty,632.5,2.07
+Grinda, buoy, 445, 11.19 [harbors 2, moorings 3]: beaten by Finnhamn, jetty, 330, 10.85 [harbors 3, moorings 5] on cost 330 vs 445, away 10.85 vs 11.19
+```
+**`distance` ignores land.** The way around the islands may be much longer.
+
+A name works like a number column everywhere but in `on`, and `select *` prints the names last. It
+can't be a column's name or an earlier one. A formula has numbers, number columns, earlier names,
+parentheses, a leading minus, `+ - * /`, and these functions, whose names ignore case.
+
+| Function | Its value |
+|-|-|
+| `least(a, b, ...)`, `greatest(a, b, ...)` | The smallest or the largest of two or more. |
+| `abs(x)` | x without its sign. |
+| `round(x, places)` | x with halves rounded away from zero. `places` is a written whole number from 0 to 17. |
+| `distance(lat1, lon1, lat2, lon2)` | The great-circle distance in nautical miles, to two places. It takes decimal degrees. |
+
+Arithmetic is decimal, so 0.1 + 0.2 ties with 0.3. Each step is rounded to 17 significant digits, with
+halves away from zero. A step is unknown, like a blank cell, if any of its inputs is. So is a division by
+zero, a result whose size is 1e51 or more or is between 0 and 1e-50, and a distance with a latitude
+beyond ±90 or a longitude beyond ±180.
+
+Nothing is pruned before the join if a measure or a condition uses a formula that reads both tables,
+as `cost` does. On 500,000 harbors and 3,000,000 moorings, the query above took 8 s and 62 MB.
+
 ## What's proved, and what's tested
 The proofs are about the code that decides in memory, and the order of its calls. They start from a
 query whose names have been looked up, and stop wherever rows go to disk. That a file gives back what
@@ -87,7 +135,8 @@ was put in it, that the external sort sorts, and that the join pairs up equal ke
 **The answer, and its ties.** Proved:
 - "Beats" is the rule above. An exact tie never knocks a row out, and no two rows beat each other.
   Lower is better for `min`, higher is better for `max`, and unknown is worse than either. A row enters
-  the first pass, or the sort for a join, with just the query's measures, and a pair has both its rows'.
+  the first pass, or the sort for a join, with just the query's measures. A pair has both its rows',
+  and then those that are worked out from both.
 - On one table, every row that's found suitable enters the first pass. If that's a window pass, it
   judges every choice that enters it.
 - A pass of either kind hands on all that it should. What it writes as settled, plus the unbeaten rows
@@ -112,10 +161,22 @@ that the settled rows are the ones that get printed.
   couldn't have been in any suitable pair.
 - The pruner drops a row only for a kept row that beats it, with the same join key and the same values
   in every column, number or text, that any condition compares across the join. With any partner that
-  suited the dropped row, the kept one makes a pair that's suitable too, and better.
+  suited the dropped row, the kept one makes a pair that's suitable too, and better. The pruner never
+  runs if a measure or a condition uses a formula of both tables.
 - Every row that the pruner keeps is written to the file that the join reads.
 
 Only tested: that rows reach the pruner as they went into the sort, and that the join pairs them all.
+
+**Formulas.** Proved:
+- If a formula reads an unknown cell, its own cell is blank when the row enters the sort for a join or
+  the first pass, whichever comes next.
+- Each name gets a cell of its own, after those that it reads, and working it out changes no other cell.
+  Conditions and measures go by the cells, so what's proved of them above holds for names too.
+- `+ - * /`, `round` and turning a value into text never crash.
+
+Only tested: that a formula's value is right, including when a step makes it unknown, that a name is
+put with the table or tables that it reads, and that its cell is what gets printed. Arithmetic is
+compared with exact big integers, and whole answers with a table of every pair that Python worked out.
 
 **Checkpoints and tables.** Proved:
 - A query only builds on a checkpoint whose tables, both of them in a join, have the same columns,
@@ -138,11 +199,12 @@ If one of the program's checks on itself fails, that's a bug, and it stops with 
 
 Reading CSV and queries, looking up names, the order of numbers and printing are only tested, though
 reading a number is proved never to crash. Whole queries, under every strategy, and `why` are compared
-with a plain model, on generated tables, join keys, measures and conditions on numbers and text.
+with a plain model, on generated tables, join keys, formulas, measures and conditions on numbers and text.
 
 ## The code
 `query` parses and `plan` looks up names. `candidates` puts each table through a `screen`, which
 applies its conditions and gives each row a `key`, and then through the `pruner` and the `join`.
+A `definition` gives a row the cell for a name, from a `formula` whose steps are `arithmetic` or `great_circle`.
 `engine` runs each `pass`, through a `window`, or through a `sieve` in the order that `ranking` gives,
 and keeps checkpoints in a `workspace`. `store` has the tables, and `row_file` the format of rows on disk.
 `suitability` says what conditions and measures mean, for claims to use, and src/proofs has the longer arguments.
