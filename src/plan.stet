@@ -135,6 +135,7 @@ fn bind_definitions(tables: [Table], asked: [query.Definition]) -> List<Definiti
 
   var definitions = List<Definition>()
   for at, written in asked {
+    // Each name takes the next free cell of its row, so it comes after any that it can read.
     invariant are_in_order(definitions) and have_cells(tables, definitions)
 
     refuse_early_use(written, asked[at..])

@@ -27,12 +27,6 @@ pub proof fn every_condition_is_applied(plan: Plan, left: Choice, right: Choice,
       and suits_together(pair, plan))
 }
 
-proof fn own_conditions_carry_over(plan: Plan, side: TableSide, row: Choice, pair: Choice) {
-  require has_row(plan, pair, side, row)
-
-  claim suits_alone(row, plan, side) == suits_alone(pair, plan, side)
-}
-
 // Two halves have the same key just when the query joins their rows.
 pub proof fn equal_keys_are_the_join(
   lefts: Screen,
@@ -84,7 +78,6 @@ pub proof fn a_rival_makes_a_suitable_pair(
   key.same_bytes_mean_same_values(
     rival.row, screen.compared_fields, dropped.row, screen.compared_fields,
   )
-  own_conditions_carry_over(screen.plan, screen.side, rival.row, swapped)
   prove every i in 0..screen.plan.keys.size {
     is_same_value(swapped, screen.key_fields[i], lost, screen.key_fields[i])
   }
