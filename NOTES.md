@@ -1,10 +1,14 @@
 # Notes
 
 ## Open questions
-None.
+- Should a maybe knock out a choice that meets every condition? The ticket for `with maybes` compares maybes
+  "on the same measures as the rest", which could mean that, and none of its cases has such a pair. Rule 3
+  and SPEC.md forbid it, so it doesn't: both are listed. Otherwise a rock that turns out to be too shallow
+  would have hidden the best jetty that's known to be deep enough.
 
 ## Rules that must always hold
 1. I get exactly the choices that nothing beats, whatever the strategy and the size of the window.
+   With `with maybes`, I get those same choices, and each maybe that no choice that was let in beats.
 2. Choices that tie on every measure are all kept.
 3. A mooring that fails my conditions never knocks out one that meets them.
 4. Before a join, a row is only dropped for a better row with the same join key.
@@ -15,6 +19,9 @@ None.
    every pair and loading the results as one table, whatever the options.
 9. Choices are judged on the very values that are printed, and a value worked out from an unknown never
    passes for a known one.
+10. A choice that fails a condition on known values is never listed, and every listed maybe says all that
+    I have to check.
+11. Queries without `with maybes` keep their answers and speed.
 
 ## Other rules
 - A number has up to 17 significant digits, and is 0 or from 1e-50 to just under 1e51 in size. Any other
@@ -37,7 +44,8 @@ None.
 - A load onto a table whose file is damaged or missing fails, and leaves that as it is. `--replace` and `drop` still work.
 - In a database's folder, the names `1.rows`, `2.rows` and so on are the database's, up to the next that it
   will use. Each `create` and `load --replace` uses one.
-- `why` runs the query, and names the first row of the answer that beats the choice.
+- `why` runs the query, and names the first row of the answer that beats the choice. For a choice that
+  meets every condition, it passes over the maybes.
 - `--strategy passes` can't undo a presort that a checkpoint already has.
 - A step of a formula is rounded to 17 digits before its size is judged, so one that rounds up to 1e-50 is
   known, and one that rounds up to 1e51 isn't.
@@ -46,3 +54,6 @@ None.
 - A name from `let` is spelled like a column's, and belongs to no table, so `harbors.cost` is refused.
 - A formula reads the tables that its columns and earlier names do. If a measure or a condition uses
   one that reads both, nothing is pruned.
+- A written `''` is known text. So `name = ''` makes a maybe of a blank name, and rules out any other.
+- `with maybes` adds `check` even if there's no `where`, or a selected column has that name. It can't be
+  used in the query, and `-v` counts maybes as suitable.
