@@ -1,6 +1,6 @@
 // A row that could be in the answer: a row of one table, or a joined pair of rows.
 import bytes { Bytes }
-import ./dominance { dominates, is_no_worse }
+import ./dominance { beats, dominates, is_no_worse }
 
 // A choice has a row from the query's left table, its right table or both. Each pair below has 0 or
 // [] for a table that it has no row from. Choices sort by their costs.
@@ -8,8 +8,9 @@ import ./dominance { dominates, is_no_worse }
 // A row's stored cells are followed by those that the query works out from it. Any that are worked
 // out from both rows go with the right one's, since a third list would slow down every query.
 pub data Choice {
-  costs: List<Int>,    // The left table's measures, then the right's, and then the pair's.
-  origin: (Int, Int),  // Each row's number in its table, from 1.
+  costs: List<Int>,        // The left table's measures, then the right's, and then the pair's.
+  is_maybe: Bool = false,  // It fails a condition, but only for want of a value.
+  origin: (Int, Int),      // Each row's number in its table, from 1.
   cells: (List<Text>, List<Text>),
 }
 
@@ -19,13 +20,45 @@ pub Choice is Bytes
 // A number of rows to hold in memory.
 pub type Capacity = Int where it >= 1
 
-pub spec fn is_unbeaten(row: Choice, rows: [Choice]) -> Bool {
-  every other in rows { not dominates(other.costs, row.costs) }
+// A maybe can turn out to be unsuitable, so it only ever knocks out other maybes. This can't be one
+// more cost, since a maybe is kept when it ties with a suitable choice.
+pub spec fn knocks_out(winner: Choice, loser: Choice) -> Bool {
+  dominates(winner.costs, loser.costs) and (loser.is_maybe or not winner.is_maybe)
 }
 
-// One of the rows is as good as this one on every measure, and so beats whatever this one does.
+pub inline fn Choice.beats(self, other: Choice) -> Bool {
+  claim result == knocks_out(self, other)
+
+  if not beats(@costs, other.costs) { return false }
+  other.is_maybe or not @is_maybe
+}
+
+// All that has to be remembered of a choice to compare others with it.
+pub data Standing { costs: List<Int>, is_maybe: Bool }
+
+pub fn Choice.standing(self) -> Standing { Standing { costs: @costs, is_maybe: @is_maybe } }
+
+pub fn Standing.is_of(self, row: Choice) -> Bool {
+  @costs == row.costs and @is_maybe == row.is_maybe
+}
+
+pub inline fn Standing.beats(self, row: Choice) -> Bool {
+  beats(@costs, row.costs) and (row.is_maybe or not @is_maybe)
+}
+
+pub inline fn Standing.loses_to(self, row: Choice) -> Bool {
+  beats(row.costs, @costs) and (@is_maybe or not row.is_maybe)
+}
+
+pub spec fn is_unbeaten(row: Choice, rows: [Choice]) -> Bool {
+  every other in rows { not knocks_out(other, row) }
+}
+
+// One of the rows is as good as this one in every way, and so knocks out whatever this one does.
 pub spec fn is_covered(row: Choice, rows: [Choice]) -> Bool {
-  any other in rows { is_no_worse(other.costs, row.costs) }
+  any other in rows {
+    is_no_worse(other.costs, row.costs) and (row.is_maybe or not other.is_maybe)
+  }
 }
 
 // How many times this row is in the answer for these rows. Every copy of an unbeaten row is.

@@ -20,9 +20,11 @@ data Partners { held: List<Choice>, spilled: RowFile<Choice>? }
 pub fn combine(left: Choice, right: Choice) -> Choice {
   claim result.cells.0 == left.cells.0 and result.cells.1 == right.cells.1
   claim result.costs == left.costs + right.costs
+  claim result.is_maybe == (left.is_maybe or right.is_maybe)
 
   Choice {
     costs: left.costs + right.costs,
+    is_maybe: left.is_maybe or right.is_maybe,
     origin: (left.origin.0, right.origin.1),
     cells: (left.cells.0, right.cells.1),
   }

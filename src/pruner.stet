@@ -2,8 +2,8 @@
 //
 // A row may only be dropped for a better one that can take its place in every pair. That takes the
 // same join key, and the same values in any column that a condition compares with the other table.
-import ./choice { Capacity, Choice }
-import ./dominance { beats, dominates }
+// A maybe can only take the place of another maybe.
+import ./choice { Capacity, Choice, Standing, knocks_out }
 import ./join { Half, combine }
 
 // It's safe for rows in any order, and drops the most if they're sorted. Rows that it has no room
@@ -12,13 +12,13 @@ pub type Pruner {
   capacity: Capacity,
   key: List<u8> = [],
   compared: List<u8> = [],
-  rivals: List<List<Int>> = [],
+  rivals: List<Standing> = [],
   pub readonly kept: ProofOnly<List<Half>> = proof_only([]),
 }
   claim @rivals.size <= @capacity
-  claim every costs in @rivals {
+  claim every standing in @rivals {
     any half in @kept {
-      half.key == @key and half.compared == @compared and half.row.costs == costs
+      half.key == @key and half.compared == @compared and standing.is_of(half.row)
     }
   }
 
@@ -27,9 +27,7 @@ pub fn Pruner.new(capacity: Capacity) -> Pruner { Pruner { capacity } }
 pub fn Pruner.keeps(edit self, half: Half) -> Bool {
   claim @kept == if result { old @kept + [half] } else { old @kept }
   claim result or any rival in @kept {
-    rival.key == half.key
-      and rival.compared == half.compared
-      and dominates(rival.row.costs, half.row.costs)
+    rival.key == half.key and rival.compared == half.compared and knocks_out(rival.row, half.row)
   }
 
   if half.key != @key or half.compared != @compared {
@@ -37,17 +35,18 @@ pub fn Pruner.keeps(edit self, half: Half) -> Bool {
     (@key, @compared) = (half.key, half.compared)
   }
 
-  if @rivals.any(costs => beats(costs, half.row.costs)) { return false }
+  if @rivals.any(rival => rival.beats(half.row)) { return false }
 
   @kept = proof_only(@kept + [half])
-  if @rivals.size < @capacity and @rivals.last() != half.row.costs { @rivals.push(half.row.costs) }
+  is_tie = @rivals.last() is some(last) and last.is_of(half.row)
+  if @rivals.size < @capacity and not is_tie { @rivals.push(half.row.standing()) }
   true
 }
 
 // Whatever partner a dropped row would have had, its rival makes a better pair with that partner.
 pub proof fn a_rival_makes_a_better_pair(rival: Choice, dropped: Choice, partner: Choice) {
-  require dominates(rival.costs, dropped.costs)
+  require knocks_out(rival, dropped)
 
-  claim dominates(combine(rival, partner).costs, combine(dropped, partner).costs)
-  claim dominates(combine(partner, rival).costs, combine(partner, dropped).costs)
+  claim knocks_out(combine(rival, partner), combine(dropped, partner))
+  claim knocks_out(combine(partner, rival), combine(partner, dropped))
 }

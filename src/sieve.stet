@@ -1,17 +1,20 @@
 // One pass over presorted rows, where no row comes before one that beats it.
 //
 // A row that nothing has beaten on arrival is settled at once, and the window only has to remember
-// its costs. Exact ties share a place in the window, so any number of them take a single pass.
+// its standing. Exact ties share a place in the window, so any number of them take a single pass.
 //
 // The order isn't taken on trust. A row that beats one that's already settled is reported.
-import ./choice { Capacity, Choice, count_in_answer, is_covered, is_unbeaten, keeps_the_answer }
-import ./dominance { beats, dominates, has_winner }
+import ./choice {
+  Capacity, Choice, Standing, count_in_answer, is_covered, is_unbeaten, keeps_the_answer,
+  knocks_out,
+}
+import ./dominance { dominates, has_winner }
 
 pub type Verdict = beaten | settled | spill | out_of_order
 
 pub type Sieve {
   pub readonly capacity: Capacity,
-  held: List<List<Int>> = [],
+  held: List<Standing> = [],
   pub readonly offered: ProofOnly<List<Choice>> = proof_only([]),
   pub readonly settled: ProofOnly<List<Choice>> = proof_only([]),
   pub readonly spilled: ProofOnly<List<Choice>> = proof_only([]),
@@ -19,10 +22,12 @@ pub type Sieve {
   claim @held.size <= @capacity and @held.size <= @settled.size
   claim @settled.size + @spilled.size <= @offered.size
   claim if @spilled.size > 0 { @held.size == @capacity }
-  claim every costs in @held {
-    any row in @settled { row.costs == costs }
+  claim every standing in @held {
+    any row in @settled { standing.is_of(row) }
   }
-  claim every row in @settled { @held.has(row.costs) }
+  claim every row in @settled {
+    any standing in @held { standing.is_of(row) }
+  }
 
   // No row is invented or repeated, and no unbeaten one is lost, however many tie with it.
   claim every row: Choice {
@@ -61,8 +66,11 @@ pub fn Sieve.offer(edit self, row: Choice) -> Verdict {
   claim @settled == if result is :settled { old @settled + [row] } else { old @settled }
   claim @spilled == if result is :spill { old @spilled + [row] } else { old @spilled }
 
-  rival = @held.find_where(costs => has_winner(costs, row.costs))
-  if rival is some(at) and beats(row.costs, @held[at]) { return :out_of_order }
+  rival = @held.find_where(held => {
+    has_winner(held.costs, row.costs) and (held.beats(row) or held.loses_to(row))
+  })
+
+  if rival is some(at) and @held[at].loses_to(row) { return :out_of_order }
 
   @offered = proof_only(@offered + [row])
   prove every other in @offered {
@@ -75,23 +83,24 @@ pub fn Sieve.offer(edit self, row: Choice) -> Verdict {
   }
 
   if rival is some(at) {
-    prove dominates(@held[at], row.costs)
+    prove @held[at].beats(row)
     prove not is_unbeaten(row, @settled)
     prove every other in @settled { @offered.has(other) }
     prove not is_unbeaten(row, @offered)
 
     // If it beat a settled row, so would its winner.
-    prove every other in @settled { not dominates(@held[at], other.costs) }
-    prove every other in @settled { not dominates(row.costs, other.costs) }
+    prove every other in @settled {
+      not (dominates(@held[at].costs, other.costs) and (other.is_maybe or not @held[at].is_maybe))
+    }
+
+    prove every other in @settled { not knocks_out(row, other) }
     return :beaten
   }
 
   // Nothing settled beats it or is beaten by it.
-  prove every other in @settled {
-    not dominates(other.costs, row.costs) and not dominates(row.costs, other.costs)
-  }
+  prove every other in @settled { not knocks_out(other, row) and not knocks_out(row, other) }
 
-  is_tie = @held.last() == row.costs
+  is_tie = @held.last() is some(last) and last.is_of(row)
   if not is_tie and @held.size == @capacity {
     @spilled = proof_only(@spilled + [row])
     return :spill
@@ -100,7 +109,7 @@ pub fn Sieve.offer(edit self, row: Choice) -> Verdict {
   // Nor does an earlier row beat it, since that would be covered by a settled or a spilled one.
   prove is_unbeaten(row, @spilled)
   prove is_unbeaten(row, old @offered)
-  if not is_tie { @held.push(row.costs) }
+  if not is_tie { @held.push(row.standing()) }
   @settled = proof_only(@settled + [row])
   :settled
 }
@@ -112,7 +121,7 @@ pub proof fn a_pass_keeps_the_answer(sieve: Sieve, row: Choice) {
 
   prove every other in sieve.spilled { sieve.offered.has(other) }
 
-  if sieve.offered.first_where(other => dominates(other.costs, row.costs)) is some(winner) {
+  if sieve.offered.first_where(other => knocks_out(other, row)) is some(winner) {
     // The winner may have been dropped, but then something as good was kept.
     prove is_covered(winner, sieve.settled) or is_covered(winner, sieve.spilled)
     prove not is_unbeaten(row, sieve.settled) or not is_unbeaten(row, sieve.spilled)

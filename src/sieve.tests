@@ -5,9 +5,10 @@ type Cost = Int where 0 <= it <= 4
 type SmallCapacity = Int where 1 <= it <= 4
 
 // Returns the positions of the rows that are settled, and how many passes that took.
-fn settle_all(points: [(Cost, Cost)], capacity: Capacity) -> (List<Int>, Int) {
+fn settle_all(points: [(Cost, Cost)], capacity: Capacity, maybes: [Int] = []) -> (List<Int>, Int) {
   rows = List.filled_by(points.size, i => Choice {
     costs: [points[i].0, points[i].1],
+    is_maybe: maybes.has(i),
     origin: (i, 0),
     cells: ([], []),
   })
@@ -58,4 +59,14 @@ test "a row that comes after one that it beats is reported, even if the window i
 test "more ties than the window or the sample holds take one pass" {
   tie: (Cost, Cost) = (1, 1)
   expect settle_all(List.filled(300, tie), 1) == (List.filled_by(300, i => i), 1)
+}
+
+test "ties take one place in the window for the maybes, and one for the rest" {
+  tie: (Cost, Cost) = (1, 1)
+  expect settle_all(List.filled(6, tie), 2, maybes: [0, 2, 4]) == ([0, 1, 2, 3, 4, 5], 1)
+}
+
+test "a settled maybe only knocks out maybes" {
+  points: List<(Cost, Cost)> = [(1, 1), (2, 2), (2, 2), (3, 3)]
+  expect settle_all(points, each(1, 2), maybes: [0, 1]).0 == [0, 2]
 }

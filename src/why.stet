@@ -4,8 +4,7 @@
 // something that is, so a suitable choice that was left out always has a winner in the answer.
 import printf
 import ./candidates
-import ./choice { Choice, is_unbeaten }
-import ./dominance { beats, dominates }
+import ./choice { Choice, is_unbeaten, knocks_out }
 import ./engine
 import ./plan { Measure, Plan }
 import ./query
@@ -23,7 +22,7 @@ type Inquiry {
   shown: ProofOnly<List<Choice>> = proof_only([]),
 }
   claim match @finding {
-    :beaten(winner) => @shown.has(winner) and dominates(winner.costs, @row.costs)
+    :beaten(winner) => @shown.has(winner) and knocks_out(winner, @row)
     :in_answer => any other in @shown { other.origin == @row.origin }
     :open => is_unbeaten(@row, @shown) and every other in @shown { other.origin != @row.origin }
   }
@@ -31,11 +30,11 @@ type Inquiry {
 // Returns true if this row of the answer settles it.
 fn Inquiry.consider(edit self, unbeaten: Choice) -> Bool {
   claim @row == old @row and @shown == old @shown + [unbeaten]
-  claim result == (unbeaten.origin == @row.origin or dominates(unbeaten.costs, @row.costs))
+  claim result == (unbeaten.origin == @row.origin or knocks_out(unbeaten, @row))
   claim if result { @finding is not :open } else { @finding == old @finding }
 
   @shown = proof_only(@shown + [unbeaten])
-  if beats(unbeaten.costs, @row.costs) {
+  if unbeaten.beats(@row) {
     @finding = :beaten(unbeaten)
   } else if unbeaten.origin == @row.origin {
     @finding = :in_answer
@@ -48,16 +47,15 @@ fn Inquiry.consider(edit self, unbeaten: Choice) -> Bool {
 
 // So the inquiry into a suitable choice doesn't stay open, if the answer is right.
 pub proof fn a_beaten_row_has_a_winner_in_the_answer(row: Choice, rows: [Choice]) {
-  claim is_unbeaten(row, rows) or any winner in rows {
-    is_unbeaten(winner, rows) and dominates(winner.costs, row.costs)
-  }
+  claim is_unbeaten(row, rows)
+    or any winner in rows { is_unbeaten(winner, rows) and knocks_out(winner, row) }
 
-  decreases rows.count(other => dominates(other.costs, row.costs))
+  decreases rows.count(other => knocks_out(other, row))
 
-  if rows.first_where(other => dominates(other.costs, row.costs)) is some(better) {
+  if rows.first_where(other => knocks_out(other, row)) is some(better) {
     // Fewer rows beat the better one, so this comes to an end.
-    prove rows.count(other => dominates(other.costs, better.costs))
-      < rows.count(other => dominates(other.costs, row.costs))
+    prove rows.count(other => knocks_out(other, better))
+      < rows.count(other => knocks_out(other, row))
     a_beaten_row_has_a_winner_in_the_answer(better, rows)
   }
 }

@@ -3,8 +3,9 @@
 // A row that enters the window before anything has been spilled is compared with every other row
 // that matters, so if it's still there at the end, it's settled as unbeaten. A row that enters
 // later has missed some spilled rows, and has to go into the next pass along with them.
-import ./choice { Choice, Capacity, count_in_answer, is_covered, is_unbeaten, keeps_the_answer }
-import ./dominance { beats, dominates }
+import ./choice {
+  Choice, Capacity, count_in_answer, is_covered, is_unbeaten, keeps_the_answer, knocks_out,
+}
 
 pub type Window {
   pub readonly capacity: Capacity,
@@ -57,14 +58,13 @@ pub fn Window.offer(edit self, take row: Choice) -> Choice? {
     if is_unbeaten(other, @offered) { is_unbeaten(other, old @offered) }
   }
 
-  if @early.any(held => beats(held.costs, row.costs))
-      or @late.any(held => beats(held.costs, row.costs)) {
+  if @early.any(held => held.beats(row)) or @late.any(held => held.beats(row)) {
     prove not is_unbeaten(row, @offered)
     return none
   }
 
-  @early.retain(held => not beats(row.costs, held.costs))
-  @late.retain(held => not beats(row.costs, held.costs))
+  @early.retain(held => not row.beats(held))
+  @late.retain(held => not row.beats(held))
   if @early.size + @late.size == @capacity {
     @has_spilled = true
     @spilled = proof_only(@spilled + [row])
@@ -87,7 +87,7 @@ pub proof fn a_pass_keeps_the_answer(window: Window, row: Choice) {
     window.offered.has(other) and is_unbeaten(other, window.early)
   }
 
-  if window.offered.first_where(other => dominates(other.costs, row.costs)) is some(winner) {
+  if window.offered.first_where(other => knocks_out(other, row)) is some(winner) {
     // The winner may have been dropped, but then something as good was kept.
     prove is_covered(winner, window.early) or is_covered(winner, left)
     prove not is_unbeaten(row, window.early) or not is_unbeaten(row, left)
