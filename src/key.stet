@@ -1,22 +1,23 @@
 // Some of a row's values as bytes, which are the same for two rows just when their values are.
+// A blank counts as a value of its own here.
 import ./choice { Choice }
 import ./plan { Field }
-import ./suitability { filled_cell, is_same_value, number_in }
+import ./suitability { filled_cell, is_alike, is_same_value, number_in }
 
-const text_start: u8 = 0xff  // UTF-8 never has this byte.
+const text_start: u8 = 0xff           // UTF-8 never has this byte.
+const blank_number = Int.max_value()  // No ordinal is this large.
 
-// Returns none if a cell is blank.
-pub fn encode(fields: [Field], row: Choice) -> List<u8>? {
-  claim (result is not none) == has_values(row, fields)
-  claim if result is some(encoded) { encoded == encoding(fields, row) }
+pub fn encode(fields: [Field], row: Choice) -> List<u8> {
+  claim result == encoding(fields, row)
+  claim has_values(row, fields) == not has_blank(fields, row)
 
   var encoded = List<u8>()
   for at, field in fields {
-    invariant has_values(row, fields[..at]) and encoded == encoding(fields[..at], row)
+    invariant encoded == encoding(fields[..at], row)
+    invariant has_values(row, fields[..at]) == not has_blank(fields[..at], row)
 
-    if field.cell(row).is_empty() { return none }
     match field.kind {
-      :number => encoded.put_be64(u64.wrap(try field.ordinal(row)))
+      :number => encoded.put_be64(u64.wrap(field.ordinal(row) else blank_number))
       :text => {
         encoded.push(text_start)
         encoded.extend(field.cell(row))
@@ -25,6 +26,10 @@ pub fn encode(fields: [Field], row: Choice) -> List<u8>? {
   }
 
   encoded
+}
+
+pub fn has_blank(fields: [Field], row: Choice) -> Bool {
+  fields.any(field => field.cell(row).is_empty())
 }
 
 pub spec fn has_values(row: Choice, fields: [Field]) -> Bool {
@@ -38,7 +43,7 @@ pub spec fn encoding(fields: [Field], row: Choice) -> [u8] {
 
 spec fn piece(field: Field, row: Choice) -> [u8] {
   match field.kind {
-    :number => u64.wrap(number_in(row, :field(field)) else 0).be_bytes()
+    :number => u64.wrap(number_in(row, :field(field)) else blank_number).be_bytes()
     :text => [text_start] + (filled_cell(row, field) else "").bytes
   }
 }
@@ -50,11 +55,11 @@ pub proof fn same_bytes_mean_same_values(
   b: Choice,
   b_fields: [Field],
 ) {
-  require has_values(a, a_fields), has_values(b, b_fields), a_fields.size == b_fields.size
+  require a_fields.size == b_fields.size
   require every i in 0..a_fields.size { a_fields[i].kind == b_fields[i].kind }
 
   claim (encoding(a_fields, a) == encoding(b_fields, b))
-    == every i in 0..a_fields.size { is_same_value(a, a_fields[i], b, b_fields[i]) }
+    == every i in 0..a_fields.size { is_alike(a, a_fields[i], b, b_fields[i]) }
   decreases a_fields.size
 
   if a_fields.size > 0 {
@@ -75,10 +80,9 @@ proof fn last_values_line_up(
   b_field: Field,
 ) {
   require a_field.kind == b_field.kind
-  require is_same_value(a, a_field, a, a_field), is_same_value(b, b_field, b, b_field)
 
   claim (a_start + piece(a_field, a) == b_start + piece(b_field, b))
-    == (a_start == b_start and is_same_value(a, a_field, b, b_field))
+    == (a_start == b_start and is_alike(a, a_field, b, b_field))
 
   if a_field.kind is :text {
     last_texts_line_up(

@@ -111,11 +111,8 @@ pub fn Screen.half(self, take row: Choice) -> Half? {
   claim (result is not none) == @has_values(old row)
   claim if result is some(half) { half.row == old row and @describes(half) }
 
-  Half {
-    key: try key.encode(@key_fields, row),
-    compared: try key.encode(@compared_fields, row),
-    row,
-  }
+  if key.has_blank(@key_fields, row) or key.has_blank(@compared_fields, row) { return none }
+  Half { key: key.encode(@key_fields, row), compared: key.encode(@compared_fields, row), row }
 }
 
 pub spec fn Screen.has_values(self, row: Choice) -> Bool {

@@ -50,6 +50,14 @@ pub spec fn is_same_value(a: Choice, a_field: Field, b: Choice, b_field: Field) 
   }
 }
 
+// The cells hold the same value, or both are blank.
+pub spec fn is_alike(a: Choice, a_field: Field, b: Choice, b_field: Field) -> Bool {
+  match a_field.kind {
+    :number => number_in(a, :field(a_field)) == number_in(b, :field(b_field))
+    :text => filled_cell(a, a_field) == filled_cell(b, b_field)
+  }
+}
+
 pub spec fn cost_in(row: Choice, measure: Measure) -> Int {
   match number_in(row, :field(measure.field)) {
     some(value) => if measure.goal is :min { value } else { -value }
