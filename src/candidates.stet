@@ -1,7 +1,9 @@
-// Finds the choices that meet a query's hard conditions. Only these are ever compared.
+// Finds the choices that meet a query's hard conditions, and its maybes if it asks for them. Only
+// these are ever compared.
 import ./choice { Choice }
 import ./definition { hides_no_unknown }
 import ./join { Half }
+import ./plan { fit_of }
 import ./pruner { Pruner }
 import ./row_file { RowFile }
 import ./screen { Screen, can_prune, costs_on, is_prunable, pair_conditions, suits_alone }
@@ -24,7 +26,9 @@ pub fn for_each<E>(search: Search, visit: fn(take Choice) fails E) {
     joined_count += 1
     var row = pair
     definition.work_out(search.plan.definitions, :both, edit row)
-    if conditions.all(condition => condition.holds(row)) {
+    fit = fit_of(row, conditions, search.plan.with_maybes)
+    if fit is not :ruled_out {
+      if fit is :maybe { row.is_maybe = true }
       row.costs += measures.map(measure => measure.cost(row))
       suitable_count += 1
       visit(row)
@@ -34,7 +38,7 @@ pub fn for_each<E>(search: Search, visit: fn(take Choice) fails E) {
   search.note("join: {joined_count} paired, {suitable_count} suitable")
 }
 
-// Passes on one table's rows that meet the conditions on that table alone.
+// Passes on one table's rows that aren't ruled out by the conditions on that table alone.
 fn each_suitable<E>(search: Search, screen: Screen, visit: fn(take Choice) fails E) {
   side = screen.side
   var read_count = 0, suitable_count = 0
@@ -47,7 +51,9 @@ fn each_suitable<E>(search: Search, screen: Screen, visit: fn(take Choice) fails
     }
 
     definition.work_out(search.plan.definitions, side, edit row)
-    if screen.admits(row) {
+    fit = screen.fit(row)
+    if fit is not :ruled_out {
+      row.is_maybe = fit is :maybe
       row.costs = screen.costs(row)
       suitable_count += 1
       visit(row)
@@ -59,10 +65,15 @@ fn each_suitable<E>(search: Search, screen: Screen, visit: fn(take Choice) fails
 
 // Returns one table's suitable rows, sorted for the join, without those that can be pruned.
 fn sorted_halves(search: Search, screen: Screen) -> RowFile<Half> {
-  // Conditions come first, so only a suitable row can be a rival. Its key and compared values are
-  // the screen's, as `a_rival_makes_a_suitable_pair` needs.
+  // Conditions come first, so only a row that's let in can be a rival. Its key and compared values
+  // are the screen's, as `a_rival_makes_a_suitable_pair` needs.
   claim before sorter.Sorter<Half>.add(_, half) {
-    suits_alone(half.row, screen.plan, screen.side) and screen.describes(half)
+    suits_alone(half.row, screen.plan, screen.side, screen.plan.with_maybes)
+      and screen.describes(half)
+  }
+
+  claim before sorter.Sorter<Half>.add(_, half) {
+    half.row.is_maybe == not suits_alone(half.row, screen.plan, screen.side, with_maybes: false)
   }
 
   claim before sorter.Sorter<Half>.add(_, half) {

@@ -98,13 +98,16 @@ fn list_tables(database: Path) {
 }
 
 fn print_answer(opened: Search) {
+  plan = opened.plan
   answer = engine.answer(opened)
   var writer = csv.Writer.for_programs(',', line_ending: :lf)
   io.with_stdout(add => {
-    writer.write_row(opened.plan.selected.map(field => field.label))
+    for field in plan.selected { writer.write_cell(field.label) }
+    if plan.with_maybes { writer.write_cell("check") }
     add(writer.take_text())
     answer.each(row => {
-      for field in opened.plan.selected { writer.write_cell(field.cell(row)) }
+      for field in plan.selected { writer.write_cell(field.cell(row)) }
+      if plan.with_maybes { writer.write_cell(plan.failed_conditions(row).join(" and ")) }
       add(writer.take_text())
     })
   })

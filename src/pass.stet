@@ -9,7 +9,7 @@ import ./screen { costs_on, suits_together }
 import ./search { Search }
 import ./sieve { Sieve, a_sieve_keeps_every_copy }
 import ./sorter { Sorter }
-import ./suitability { meets_all }
+import ./suitability { is_let_in, meets_all }
 import ./window { Window, a_window_keeps_every_copy }
 
 pub type Input = tables | left_over(carried: List<Choice>, spilled: RowFile<Choice>)
@@ -103,13 +103,24 @@ fn through_sieve(search: Search, method: Method, input: Input, edit output: Outp
 }
 
 fn each_row<E>(search: Search, input: Input, visit: fn(take Choice) fails E) {
-  // A choice that fails a condition never gets into a pass. In a join, each half was screened by
-  // its own table's conditions before it was sorted.
+  // A choice that a condition rules out never gets into a pass. In a join, each half was screened
+  // by its own table's conditions before it was sorted.
   claim before enter_candidate(row, _) {
     if search.files.size == 1 {
-      meets_all(row, search.plan.conditions)
+      is_let_in(row, search.plan.conditions, search.plan.with_maybes)
     } else {
-      suits_together(row, search.plan)
+      suits_together(row, search.plan, search.plan.with_maybes)
+    }
+  }
+
+  // It's marked as a maybe just when it fails a condition.
+  claim before enter_candidate(row, _) {
+    if search.files.size == 1 {
+      row.is_maybe == not meets_all(row, search.plan.conditions)
+    } else {
+      last join.combine returned pair
+        and row.is_maybe
+          == (pair.is_maybe or not suits_together(row, search.plan, with_maybes: false))
     }
   }
 
@@ -137,8 +148,8 @@ fn each_row<E>(search: Search, input: Input, visit: fn(take Choice) fails E) {
 
   // On one table, every row that the screen admits gets in.
   claim if succeeds and search.files.size == 1 {
-    after screen.Screen.admits(_, row) returned true {
-      any enter_candidate(entered, _) returned _ {
+    after screen.Screen.fit(_, row) returned fit {
+      fit is :ruled_out or any enter_candidate(entered, _) returned _ {
         entered.origin == row.origin and entered.cells == row.cells
       }
     }

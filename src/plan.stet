@@ -5,7 +5,9 @@ import ./number { Ordinal }
 import ./query { Comparison, Goal, Name, Query }
 import ./schema { Kind, Refused }
 import ./store { Table }
-import ./suitability { cost_in, meets, mentions, mentions_side }
+import ./suitability {
+  cost_in, has_both_sides, is_let_in, meets, meets_all, mentions, mentions_side,
+}
 
 // Which table a value comes from. Only a formula's can come from both.
 pub type Side = left | right | both
@@ -38,6 +40,7 @@ pub data Plan {
   keys: List<(Field, Field)>,  // Each pair is a left field and the right one that it has to equal.
   conditions: List<Condition>,
   measures: List<Measure>,
+  with_maybes: Bool,
 }
   where every pair in keys {
     pair.0.side is :left and pair.1.side is :right and pair.0.kind == pair.1.kind
@@ -68,6 +71,7 @@ pub fn make(asked: Query, tables: [Table]) -> Plan {
     keys: if asked.join is some(join) { join.keys.map(pair => bind_key(tables, pair)) } else { [] },
     conditions: asked.conditions.map(condition => bind_condition(scope, condition)),
     measures: asked.measures.map(measure => bind_measure(scope, measure)),
+    with_maybes: asked.with_maybes,
   }
 }
 
@@ -322,6 +326,40 @@ pub fn Condition.holds(self, row: Choice) -> Bool {
       @second.known_text(row) else return false,
     )
   }
+}
+
+fn Condition.has_unknown(self, row: Choice) -> Bool {
+  claim result == not has_both_sides(row, self)
+
+  if @first.kind() is :number {
+    @first.known_ordinal(row) is none or @second.known_ordinal(row) is none
+  } else {
+    @first.known_text(row) is none or @second.known_text(row) is none
+  }
+}
+
+pub type Fit = suitable | maybe | ruled_out
+
+pub inline fn fit_of(row: Choice, conditions: [Condition], with_maybes: Bool) -> Fit {
+  claim (result is :suitable) == meets_all(row, conditions)
+  claim (result is not :ruled_out) == is_let_in(row, conditions, with_maybes)
+
+  var fit = Fit.suitable
+  for condition in conditions {
+    if condition.holds(row) { continue }
+    if not (with_maybes and condition.has_unknown(row)) { return :ruled_out }
+    fit = :maybe
+  }
+
+  fit
+}
+
+// The conditions that the row fails, as they're written.
+pub fn Plan.failed_conditions(self, row: Choice) -> List<Text> {
+  claim result.is_empty() == meets_all(row, @conditions)
+  claim result == @conditions.filter(each => not meets(row, each)).map(each => each.written)
+
+  @conditions.filter(each => not each.holds(row)).map(each => each.written)
 }
 
 pub fn Term.known_ordinal(self, row: Choice) -> Ordinal? {

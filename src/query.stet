@@ -5,6 +5,7 @@
 //     [let NAME = FORMULA, ...]
 //     [where CONDITION and ...]
 //     skyline of COLUMN min | max, ...
+//     [with maybes]
 //
 // A word's position says whether it's a keyword, so no name is reserved.
 part query_formula
@@ -21,6 +22,7 @@ pub data Query {
   definitions: List<Definition>,
   conditions: List<Condition>,
   measures: List<Measure>,
+  with_maybes: Bool,
 }
 
 pub data Name { table_name: Text?, column: Text }
@@ -79,14 +81,10 @@ fn read_query(edit scanner: Scanner) -> Query {
   conditions = if eat_keyword(edit scanner, "where") { read_conditions(edit scanner) } else { [] }
   expect_keyword(edit scanner, "skyline")
   expect_keyword(edit scanner, "of")
-  Query {
-    selected,
-    table_name,
-    join,
-    definitions,
-    conditions,
-    measures: read_measures(edit scanner),
-  }
+  measures = read_measures(edit scanner)
+  with_maybes = eat_keyword(edit scanner, "with")
+  if with_maybes { expect_keyword(edit scanner, "maybes") }
+  Query { selected, table_name, join, definitions, conditions, measures, with_maybes }
 }
 
 fn read_names(edit scanner: Scanner) -> List<Name> {

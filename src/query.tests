@@ -40,20 +40,30 @@ test "each comparison is read" {
   expect parsed.selected is none and parsed.conditions[0].comparison == comparison
 }
 
+test "with maybes ignores case, and reserves neither word" {
+  start = "select with from maybes let maybes = with where with < maybes skyline of with min"
+  expect not parse(start).with_maybes
+  expect parse("{start}, maybes max {each("with maybes", "WITH\n Maybes ")}").with_maybes
+}
+
 fn complaint(text: Str) -> Text {
   _ = parse(text) catch Refused(refused) { return refused.message }
   "accepted"
 }
 
 test complaint {
-  ""                                   => "line 1, column 1: expected select"
-  "select * fromage"                   => "line 1, column 10: expected from"
-  "select a, * from h"                 => "line 1, column 11: expected a column"
-  "select * from h"                    => "line 1, column 16: expected skyline"
-  "select * from h\nskyline of fee"    => "line 2, column 15: expected min or max"
-  "select * from h skyline of a min b" => "line 1, column 34: expected the end"
-  "select * from h where a is 1"       => "line 1, column 25: expected =, !=, <, <=, > or >="
-  "select * from h where a = 'x"       => "line 1, column 27: a quote isn't closed"
+  ""                                        => "line 1, column 1: expected select"
+  "select * fromage"                        => "line 1, column 10: expected from"
+  "select a, * from h"                      => "line 1, column 11: expected a column"
+  "select * from h"                         => "line 1, column 16: expected skyline"
+  "select * from h\nskyline of fee"         => "line 2, column 15: expected min or max"
+  "select * from h skyline of a min b"      => "line 1, column 34: expected the end"
+  "select * from h skyline of a min with"   => "line 1, column 38: expected maybes"
+  "select * from h skyline of a min with maybe" => "line 1, column 39: expected maybes"
+  "select * from h skyline of a min maybes" => "line 1, column 34: expected the end"
+  "select * from h skyline of a min with maybes, b max" => "line 1, column 45: expected the end"
+  "select * from h where a is 1"            => "line 1, column 25: expected =, !=, <, <=, > or >="
+  "select * from h where a = 'x"            => "line 1, column 27: a quote isn't closed"
 }
 
 fn parse_formula(text: Str) -> Formula {

@@ -4,16 +4,17 @@ part proofs/screen
 import ./choice { Choice }
 import ./join { Half }
 import ./key
-import ./plan { Condition, Field, Measure, Plan, Side, TableSide, Term }
+import ./plan { Condition, Field, Fit, Measure, Plan, Side, TableSide, Term, fit_of }
 import ./suitability {
-  cost_in, filled_cell, is_candidate, is_joined, is_same_value, meets, meets_all, mentions,
-  mentions_side,
+  cost_in, filled_cell, gets_past, is_alike, is_candidate, is_joined, is_let_in, is_same_value,
+  mentions, mentions_side,
 }
 
 pub type Screen {
   pub readonly plan: ProofOnly<Plan>,
   pub readonly side: TableSide,
   conditions: List<Condition>,
+  with_maybes: Bool,
   measures: List<Measure>,
   key_fields: List<Field>,
   compared_fields: List<Field>,
@@ -22,6 +23,7 @@ pub type Screen {
     @conditions.has(condition)
       == (@plan.conditions.has(condition) and not mentions_side(condition, other_side(@side)))
   }
+  claim @with_maybes == @plan.with_maybes
   claim @measures == @plan.measures.filter(measure => measure.field.side == @side)
   claim @key_fields == @plan.keys.map(pair => if @side is :left { pair.0 } else { pair.1 })
 
@@ -42,16 +44,18 @@ spec fn is_compared(plan: Plan, field: Field) -> Bool {
   any condition in plan.conditions { crosses(condition) and mentions(condition, field) }
 }
 
-// The row meets every condition that can be tested without the other table.
-pub spec fn suits_alone(row: Choice, plan: Plan, side: Side) -> Bool {
+// The row gets past every condition that can be tested without the other table.
+pub spec fn suits_alone(row: Choice, plan: Plan, side: Side, with_maybes: Bool) -> Bool {
   every condition in plan.conditions {
-    mentions_side(condition, other_side(side)) or meets(row, condition)
+    mentions_side(condition, other_side(side)) or gets_past(row, condition, with_maybes)
   }
 }
 
-// The pair meets every condition that compares one table with the other.
-pub spec fn suits_together(pair: Choice, plan: Plan) -> Bool {
-  every condition in plan.conditions { not crosses(condition) or meets(pair, condition) }
+// The pair gets past every condition that compares one table with the other.
+pub spec fn suits_together(pair: Choice, plan: Plan, with_maybes: Bool) -> Bool {
+  every condition in plan.conditions {
+    not crosses(condition) or gets_past(pair, condition, with_maybes)
+  }
 }
 
 // The row's cost on each of the query's measures that comes from this side.
@@ -66,6 +70,7 @@ pub fn Screen.new(plan: Plan, side: TableSide) -> Screen {
     plan: proof_only(plan),
     side,
     conditions: plan.conditions.filter(condition => not condition.reads(side.other())),
+    with_maybes: plan.with_maybes,
     measures: plan.measures.filter(measure => measure.field.side == side),
     key_fields: plan.keys.map(pair => if side is :left { pair.0 } else { pair.1 }),
     compared_fields: pair_conditions(plan).flat_map(condition => condition.fields_on(side)),
@@ -94,10 +99,11 @@ pub fn can_prune(plan: Plan) -> Bool {
     and plan.conditions.all(condition => condition.fields_on(:both).is_empty())
 }
 
-pub fn Screen.admits(self, row: Choice) -> Bool {
-  claim result == suits_alone(row, @plan, @side)
+pub fn Screen.fit(self, row: Choice) -> Fit {
+  claim (result is :suitable) == suits_alone(row, @plan, @side, with_maybes: false)
+  claim (result is not :ruled_out) == suits_alone(row, @plan, @side, @plan.with_maybes)
 
-  @conditions.all(condition => condition.holds(row))
+  fit_of(row, @conditions, @with_maybes)
 }
 
 pub fn Screen.costs(self, row: Choice) -> List<Int> {
@@ -106,17 +112,18 @@ pub fn Screen.costs(self, row: Choice) -> List<Int> {
   @measures.map(measure => measure.cost(row))
 }
 
-// Returns none if a blank keeps the row out of every suitable pair.
+// Returns none if a blank keeps the row out of every pair that's let in.
 pub fn Screen.half(self, take row: Choice) -> Half? {
   claim (result is not none) == @has_values(old row)
   claim if result is some(half) { half.row == old row and @describes(half) }
 
-  if key.has_blank(@key_fields, row) or key.has_blank(@compared_fields, row) { return none }
+  if key.has_blank(@key_fields, row) { return none }
+  if not @with_maybes and key.has_blank(@compared_fields, row) { return none }
   Half { key: key.encode(@key_fields, row), compared: key.encode(@compared_fields, row), row }
 }
 
 pub spec fn Screen.has_values(self, row: Choice) -> Bool {
-  key.has_values(row, @key_fields) and key.has_values(row, @compared_fields)
+  key.has_values(row, @key_fields) and (@with_maybes or key.has_values(row, @compared_fields))
 }
 
 pub spec fn Screen.describes(self, half: Half) -> Bool {

@@ -43,7 +43,7 @@ pub fn with_open<E>(database: Path, text: Str, settings: Settings, use: fn(Searc
 pub fn Search.unpruned_with(self, conditions: [Condition]) -> Search {
   Search {
     ..self,
-    plan: Plan { ..@plan, conditions },
+    plan: Plan { ..@plan, conditions, with_maybes: false },
     settings: Settings { ..@settings, prunes: false, is_verbose: false },
   }
 }

@@ -6,8 +6,8 @@ import ./plan { Condition, Field, Measure, Plan, Side, Term }
 import ./query { Comparison }
 
 // A pair of rows can be in the answer to a join just when this is true.
-pub spec fn is_candidate(pair: Choice, plan: Plan) -> Bool {
-  is_joined(pair, plan) and meets_all(pair, plan.conditions)
+pub spec fn is_candidate(pair: Choice, plan: Plan, with_maybes: Bool) -> Bool {
+  is_joined(pair, plan) and is_let_in(pair, plan.conditions, with_maybes)
 }
 
 pub spec fn is_joined(pair: Choice, plan: Plan) -> Bool {
@@ -16,6 +16,23 @@ pub spec fn is_joined(pair: Choice, plan: Plan) -> Bool {
 
 pub spec fn meets_all(row: Choice, conditions: [Condition]) -> Bool {
   every condition in conditions { meets(row, condition) }
+}
+
+// Without maybes, this is `meets_all`.
+pub spec fn is_let_in(row: Choice, conditions: [Condition], with_maybes: Bool) -> Bool {
+  every condition in conditions { gets_past(row, condition, with_maybes) }
+}
+
+pub spec fn gets_past(row: Choice, condition: Condition, with_maybes: Bool) -> Bool {
+  meets(row, condition) or (with_maybes and not has_both_sides(row, condition))
+}
+
+pub spec fn has_both_sides(row: Choice, condition: Condition) -> Bool {
+  if condition.first is :number(_) | :field(Field { kind: :number, .. }) {
+    number_in(row, condition.first) is not none and number_in(row, condition.second) is not none
+  } else {
+    text_in(row, condition.first) is not none and text_in(row, condition.second) is not none
+  }
 }
 
 // Both sides have to be known, so a blank cell fails even `!=`.

@@ -114,7 +114,7 @@ fn explain_batch<E>(plan: Plan, rows: [Choice], answer: RowFile<Choice>, print: 
 
   var inquiries = rows.map(row => Inquiry { row })
   var open =
-    List.filled_by(rows.size, i => i).filter(i => failed_conditions(plan, rows[i]).is_empty())
+    List.filled_by(rows.size, i => i).filter(i => plan.failed_conditions(rows[i]).is_empty())
   answer.each(unbeaten => open.retain(i => not inquiries[i].consider(unbeaten)))
 
   for inquiry in inquiries {
@@ -122,17 +122,11 @@ fn explain_batch<E>(plan: Plan, rows: [Choice], answer: RowFile<Choice>, print: 
   }
 }
 
-fn failed_conditions(plan: Plan, row: Choice) -> List<Text> {
-  claim result.is_empty() == meets_all(row, plan.conditions)
-
-  plan.conditions.filter_map(each => if each.holds(row) { none } else { each.written })
-}
-
 fn verdict(plan: Plan, inquiry: Inquiry) -> Text {
   claim (result == "unbeaten")
     == (meets_all(inquiry.row, plan.conditions) and inquiry.finding is :in_answer)
 
-  failed = failed_conditions(plan, inquiry.row)
+  failed = plan.failed_conditions(inquiry.row)
   if not failed.is_empty() { return "ruled out by {failed.join(" and ")}" }
 
   match inquiry.finding {

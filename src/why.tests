@@ -77,6 +77,7 @@ test "a choice that the answer has lost isn't called unbeaten, even if its twin 
     keys: [],
     conditions: [],
     measures: [],
+    with_maybes: false,
   }
 
   var inquiry = Inquiry { row: tied_row(2) }

@@ -18,13 +18,20 @@ spec fn agree(pair: Choice, side: Side, row: Choice, term: Term) -> Bool {
 }
 
 // Between them, the two screens and the test after the join apply every condition, and no other.
-pub proof fn every_condition_is_applied(plan: Plan, left: Choice, right: Choice, pair: Choice) {
+// So a pair is let in just when all three let it in, and is a maybe just when one of them says so.
+pub proof fn every_condition_is_applied(
+  plan: Plan,
+  left: Choice,
+  right: Choice,
+  pair: Choice,
+  with_maybes: Bool,
+) {
   require has_row(plan, pair, :left, left), has_row(plan, pair, :right, right)
 
-  claim meets_all(pair, plan.conditions)
-    == (suits_alone(left, plan, :left)
-      and suits_alone(right, plan, :right)
-      and suits_together(pair, plan))
+  claim is_let_in(pair, plan.conditions, with_maybes)
+    == (suits_alone(left, plan, :left, with_maybes)
+      and suits_alone(right, plan, :right, with_maybes)
+      and suits_together(pair, plan, with_maybes))
 }
 
 // Two halves have the same key just when the query joins their rows.
@@ -50,29 +57,34 @@ pub proof fn equal_keys_are_the_join(
 
 // A row that's left out for a blank couldn't have been in the answer.
 pub proof fn a_blank_costs_no_candidate(screen: Screen, row: Choice, pair: Choice) {
-  require has_row(screen.plan, pair, screen.side, row), is_candidate(pair, screen.plan)
+  require has_row(screen.plan, pair, screen.side, row),
+    is_candidate(pair, screen.plan, screen.plan.with_maybes)
 
   claim screen.has_values(row)
 }
 
 // No unsuitable pair knocks out a suitable one by way of pruning. Wherever the dropped row would
 // have made a candidate, the rival that it was dropped for makes one with the same partner.
+// That holds whether or not maybes count, so a suitable pair is never traded for a maybe.
 pub proof fn a_rival_makes_a_suitable_pair(
   screen: Screen,
   rival: Half,
   dropped: Half,
   lost: Choice,
   swapped: Choice,
+  with_maybes: Bool,
 ) {
   require screen.describes(rival),
     screen.describes(dropped),
-    suits_alone(rival.row, screen.plan, screen.side)
+    suits_alone(rival.row, screen.plan, screen.side, with_maybes)
   require is_prunable(screen.plan), rival.key == dropped.key, rival.compared == dropped.compared
   require has_row(screen.plan, lost, screen.side, dropped.row)
   require has_row(screen.plan, swapped, screen.side, rival.row)
   require has_row(screen.plan, swapped, other_side(screen.side), lost)
 
-  claim if is_candidate(lost, screen.plan) { is_candidate(swapped, screen.plan) }
+  claim if is_candidate(lost, screen.plan, with_maybes) {
+    is_candidate(swapped, screen.plan, with_maybes)
+  }
 
   key.same_bytes_mean_same_values(rival.row, screen.key_fields, dropped.row, screen.key_fields)
   key.same_bytes_mean_same_values(
@@ -83,8 +95,10 @@ pub proof fn a_rival_makes_a_suitable_pair(
   }
 
   // A condition across the join can't tell the two rows apart.
-  prove every field in screen.compared_fields { is_same_value(swapped, field, lost, field) }
+  prove every field in screen.compared_fields { is_alike(swapped, field, lost, field) }
   prove every condition in screen.plan.conditions {
-    if crosses(condition) { meets(swapped, condition) == meets(lost, condition) }
+    if crosses(condition) {
+      gets_past(swapped, condition, with_maybes) == gets_past(lost, condition, with_maybes)
+    }
   }
 }

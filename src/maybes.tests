@@ -1,0 +1,119 @@
+// Queries that end in `with maybes`, run through the real main on a simulated machine.
+import server/scenarios { run_command }
+import ./helpers { output, refusal }
+import ./main
+
+const harbors = """
+  id,name,fee,distance
+  1,Vaxholm,450,9
+  2,Grinda,400,16
+  3,Finnhamn,300,25
+  4,Sandhamn,550,30
+  5,Rödlöga,,42
+  6,Möja,250,33
+  """
+
+const moorings = """
+  harbor,kind,depth,shelter
+  1,jetty,3.5,3
+  2,jetty,1.6,5
+  2,buoy,4,3
+  2,rock,,2
+  3,jetty,3,4
+  3,rock,,4
+  4,jetty,,5
+  5,anchor,,5
+  6,anchor,,2
+  6,rock,,3
+  ,buoy,9,5
+  """
+
+fn with_harbors(scene: fn()) {
+  scenarios.run(main.main, autostart: false, () => {
+    _ = output("db create harbors id:number name:text fee:number distance:number")
+    _ = output("db load harbors -", harbors)
+    _ = output("db create moorings harbor:number kind:text depth:number shelter:number")
+    _ = output("db load moorings -", moorings)
+    scene()
+  })
+}
+
+const berths = "select name, kind from harbors join moorings on id = harbor"
+
+const tonight =
+  "{berths} where depth >= 2 and fee <= 500 skyline of fee min, distance min, shelter max"
+
+fn each_way() -> Text {
+  each("", "--window 1 --buffer 1", "--strategy presort --window 1", "--no-prune")
+}
+
+test "maybes are listed with what to check, and only if they're asked for" with scenarios {
+  with_harbors(() => {
+    expect output("db query '{tonight} with maybes' {each_way()}") == """
+      name,kind,check
+      Vaxholm,jetty,
+      Grinda,buoy,
+      Finnhamn,jetty,
+      Finnhamn,rock,depth >= 2
+      Rödlöga,anchor,depth >= 2 and fee <= 500
+      Möja,rock,depth >= 2
+
+      """
+    expect output("db query '{tonight}'")
+      == "name,kind\nVaxholm,jetty\nGrinda,buoy\nFinnhamn,jetty\n"
+    expect run_command("db query '{tonight} with doubts'")
+      == refusal("line 1, column 144: expected maybes")
+  })
+}
+
+test "an unknown from let makes a maybe, even if it reads no table" with scenarios {
+  with_harbors(() => {
+    text = "select name, nights from harbors let nights = fee * 2 where nights <= 800 skyline of nights min, distance max WITH Maybes"
+    expect output("db query '{text}' --window 1")
+      == "name,nights,check\nRödlöga,,nights <= 800\nMöja,500,\n"
+    expect output(
+      "db query '{berths} let x = 1 / 0 where x > 1 skyline of distance min with maybes'"
+    ) == "name,kind,check\nVaxholm,jetty,x > 1\n"
+  })
+}
+
+// The reef is a maybe, and has better shelter than any other mooring in its harbor.
+const reef = "harbor,kind,depth,shelter\n2,reef,,9\n2,pier,3,1\n"
+
+test "a maybe never knocks out a choice that meets the conditions, nor prunes it" with scenarios {
+  with_harbors(() => {
+    _ = output("db load moorings -", reef)
+    rule = each("depth >= 2", "depth >= id")
+    text = "{berths} where id = 2 and {rule} skyline of shelter max with maybes"
+    expect output("db query '{text}' {each_way()}")
+      == "name,kind,check\nGrinda,buoy,\nGrinda,reef,{rule}\n"
+  })
+}
+
+test "maybes are pruned before the join too" with scenarios {
+  with_harbors(() => {
+    // Grinda's rock goes for its buoy, and Möja's anchorage for its rock.
+    expect run_command("db query '{tonight} with maybes' -v").stderr.contains("moorings: 2 pruned")
+  })
+}
+
+test "blank text makes a maybe, and its conditions are quoted as they're written" with scenarios {
+  with_harbors(() => {
+    _ = output("db load harbors -", "id,name,fee,distance\n7,,100,50\n")
+    text =
+      "select id from harbors where name!='a,b' AND  ''  !=  name skyline of fee min with maybes"
+    expect output("db query \"{text}\"") == "id,check\n6,\n7,\"name!='a,b' and ''  !=  name\"\n"
+    expect output(
+      "db query \"select id from harbors where name = '' skyline of id min with maybes\""
+    ) == "id,check\n7,name = ''\n"
+  })
+}
+
+test "the last column is always headed check" with scenarios {
+  with_harbors(() => {
+    expect output("db query 'select * from harbors let check = 1 skyline of fee min with maybes'")
+      == "id,name,fee,distance,check,check\n6,Möja,250,33,1,\n"
+    expect output("db query 'select id from harbors where id < 0 skyline of fee min with maybes'")
+      == "id,check\n"
+  })
+}
