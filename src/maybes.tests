@@ -117,3 +117,42 @@ test "the last column is always headed check" with scenarios {
       == "id,check\n"
   })
 }
+
+test "why says what to check, what beat a maybe, and all that ruled out a choice" with scenarios {
+  with_harbors(() => {
+    expect output("db why '{tonight} with maybes' 'id >= 2' {each_way()}") == """
+      Grinda, jetty [harbors 2, moorings 2]: ruled out by depth >= 2
+      Grinda, buoy [harbors 2, moorings 3]: unbeaten
+      Grinda, rock [harbors 2, moorings 4]: beaten by Grinda, buoy [harbors 2, moorings 3] on shelter 3 vs 2
+      Finnhamn, jetty [harbors 3, moorings 5]: unbeaten
+      Finnhamn, rock [harbors 3, moorings 6]: unbeaten, but check depth >= 2
+      Sandhamn, jetty [harbors 4, moorings 7]: ruled out by depth >= 2 and fee <= 500
+      Rödlöga, anchor [harbors 5, moorings 8]: unbeaten, but check depth >= 2 and fee <= 500
+      Möja, anchor [harbors 6, moorings 9]: beaten by Möja, rock [harbors 6, moorings 10] on shelter 3 vs 2
+      Möja, rock [harbors 6, moorings 10]: unbeaten, but check depth >= 2
+
+      """
+  })
+}
+
+test "a blank still fails the conditions that pick what why explains" with scenarios {
+  with_harbors(() => {
+    about = each("id = 3 and depth > 0", "id = 3 and depth >= id")
+    expect output("db why '{tonight} with maybes' '{about}'")
+      == "Finnhamn, jetty [harbors 3, moorings 5]: unbeaten\n"
+    expect run_command("db why '{tonight} with maybes' 'with maybes'").exit_code == 1
+  })
+}
+
+test "why never says that a maybe beat a choice that meets the conditions" with scenarios {
+  with_harbors(() => {
+    _ = output("db load moorings - --replace", "{reef}2,buoy,4,3\n")
+    expect output("db why '{berths} where depth >= 2 skyline of shelter max with maybes' 'id = 2'")
+      == """
+        Grinda, reef [harbors 2, moorings 1]: unbeaten, but check depth >= 2
+        Grinda, pier [harbors 2, moorings 2]: beaten by Grinda, buoy [harbors 2, moorings 3] on shelter 3 vs 1
+        Grinda, buoy [harbors 2, moorings 3]: unbeaten
+
+        """
+  })
+}

@@ -1,12 +1,12 @@
 // Says why each of some choices is in a query's answer, or isn't.
 //
 // Nothing is recorded as the query runs. Whatever beats a choice is itself unbeaten or beaten by
-// something that is, so a suitable choice that was left out always has a winner in the answer.
+// something that is, so a choice that was let in and left out always has a winner in the answer.
 import printf
 import ./candidates
 import ./choice { Choice, is_unbeaten, knocks_out }
 import ./engine
-import ./plan { Measure, Plan }
+import ./plan { Measure, Plan, fit_of }
 import ./query
 import ./row_file { Reader, RowFile }
 import ./schema { Refused }
@@ -45,7 +45,7 @@ fn Inquiry.consider(edit self, unbeaten: Choice) -> Bool {
   true
 }
 
-// So the inquiry into a suitable choice doesn't stay open, if the answer is right.
+// So the inquiry into a choice that's let in doesn't stay open, if the answer is right.
 pub proof fn a_beaten_row_has_a_winner_in_the_answer(row: Choice, rows: [Choice]) {
   claim is_unbeaten(row, rows)
     or any winner in rows { is_unbeaten(winner, rows) and knocks_out(winner, row) }
@@ -112,9 +112,14 @@ fn explain_batch<E>(plan: Plan, rows: [Choice], answer: RowFile<Choice>, print: 
     last Reader<Choice>.next returned some(row) and row == unbeaten
   }
 
-  var inquiries = rows.map(row => Inquiry { row })
-  var open =
-    List.filled_by(rows.size, i => i).filter(i => plan.failed_conditions(rows[i]).is_empty())
+  // The rows were found by other conditions than the query's, so no maybe is marked yet.
+  var inquiries = List<Inquiry>(), open = List<Int>()
+  for i, row in rows {
+    fit = fit_of(row, plan.conditions, plan.with_maybes)
+    inquiries.push(Inquiry { row: Choice { ..row, is_maybe: fit is :maybe } })
+    if fit is not :ruled_out { open.push(i) }
+  }
+
   answer.each(unbeaten => open.retain(i => not inquiries[i].consider(unbeaten)))
 
   for inquiry in inquiries {
@@ -127,11 +132,14 @@ fn verdict(plan: Plan, inquiry: Inquiry) -> Text {
     == (meets_all(inquiry.row, plan.conditions) and inquiry.finding is :in_answer)
 
   failed = plan.failed_conditions(inquiry.row)
-  if not failed.is_empty() { return "ruled out by {failed.join(" and ")}" }
+  if not failed.is_empty() and not inquiry.row.is_maybe {
+    return "ruled out by {failed.join(" and ")}"
+  }
 
   match inquiry.finding {
-    :open => panic("a suitable choice is in the answer, or is beaten by one that is")
-    :in_answer => "unbeaten"
+    :open => panic("a choice that's let in is in the answer, or is beaten by one that is")
+    :in_answer if failed.is_empty() => "unbeaten"
+    :in_answer => "unbeaten, but check {failed.join(" and ")}"
     :beaten(winner) => {
       margins = plan.measures.filter_map(measure => margin(measure, winner, inquiry.row))
       "beaten by {describe(plan, winner)} on {margins.join(", ")}"
