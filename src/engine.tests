@@ -1,7 +1,7 @@
 import server/scenarios { run_command }
 import ./helpers { output }
 import ./main
-import ./model { Trip, crowded_trip, crowded_trip_with_formulas }
+import ./model { Trip, crowded_trip, crowded_trip_with_formulas, crowded_trip_with_maybes }
 import ./search { Strategy }
 
 type Room = Int where 1 <= it <= 5
@@ -30,6 +30,10 @@ test "the answer is the model's on crowded tables" (seed: u64, tuning: Tuning) w
 
 test "the answer is the model's with formulas" (seed: u64, tuning: Tuning) with scenarios {
   check_against_model(crowded_trip_with_formulas(seed), tuning)
+}
+
+test "the answer is the model's with maybes" (seed: u64, tuning: Tuning) with scenarios {
+  check_against_model(crowded_trip_with_maybes(seed), tuning)
 }
 
 // Returns the method of each pass, for rows in which x and y pull against each other, or don't.

@@ -71,6 +71,7 @@ pub data Trip {
   formulas: Formulas = [],
   rules: Rules,
   measures: Measures,
+  with_maybes: Bool = false,
 }
 
 // A joined pair of rows, with their numbers from 1, and the value of each formula.
@@ -134,6 +135,13 @@ pub fn Trip.broken_rules(self, berth: Berth) -> List<Text> {
   @rules.filter(rule => not rule.allows(berth)).map(rule => rule.text(@formulas.size))
 }
 
+pub fn Trip.is_maybe(self, berth: Berth) -> Bool {
+  broken = @rules.filter(rule => not rule.allows(berth))
+  @with_maybes and not broken.is_empty() and broken.all(rule => {
+    rule.first.value(rule.kind, berth) is none or rule.second.value(rule.kind, berth) is none
+  })
+}
+
 fn Measure.term(self) -> Term {
   if @is_named { return :named(@place) }
   if @is_of_harbor { :harbor(@place) } else { :mooring(@place) }
@@ -152,11 +160,21 @@ pub fn Trip.prefers(self, winner: Berth, loser: Berth) -> Bool {
 
 pub fn Trip.unbeaten(self) -> List<Berth> {
   suitable = @berths().filter(berth => @rules.all(rule => rule.allows(berth)))
-  suitable.filter(berth => not suitable.any(other => @prefers(other, berth)))
+  maybes = @berths().filter(berth => @is_maybe(berth))
+  best = suitable.filter(berth => not suitable.any(other => @prefers(other, berth)))
+  let_in = suitable + maybes
+  best_maybes = maybes.filter(berth => not let_in.any(other => @prefers(other, berth)))
+  (best + best_maybes).sorted_by(berth => berth.numbers)
 }
 
 pub fn Trip.expected_csv(self) -> Text {
-  "h,m\n" + @unbeaten().map(berth => "{berth.numbers.0},{berth.numbers.1}\n").join("")
+  var csv = if @with_maybes { "h,m,check\n" } else { "h,m\n" }
+  for berth in @unbeaten() {
+    check = if @with_maybes { ",{@broken_rules(berth).join(" and ")}" } else { "" }
+    csv.add("{berth.numbers.0},{berth.numbers.1}{check}\n")
+  }
+
+  csv
 }
 
 fn Term.text(self, kind: Kind, defined: Int) -> Text {
@@ -192,7 +210,8 @@ pub fn Trip.query(self) -> Text {
   formulas = List.filled_by(@formulas.size, i => @formulas[i].text(i))
   definitions = if formulas.is_empty() { "" } else { "let {formulas.join(", ")}" }
   measures = @measures.map(measure => measure.text(@formulas.size)).join(", ")
-  "\"select h, m from {@source.text} {definitions} {conditions} skyline of {measures}\""
+  ending = if @with_maybes { " with maybes" } else { "" }
+  "\"select h, m from {@source.text} {definitions} {conditions} skyline of {measures}{ending}\""
 }
 
 // Every third row spells its numbers another way.
@@ -283,6 +302,23 @@ pub fn crowded_trip_with_formulas(seed: u64) -> Trip {
 
   for edit measure in trip.measures { measure.is_named = rng.below(2) == 0 }
   trip
+}
+
+// It always has a rule, and more blanks outside the keys, so that maybes are common.
+pub fn crowded_trip_with_maybes(seed: u64) -> Trip {
+  var rng = random.new(seed ^ 1)
+  var trip = if rng.below(2) == 0 { crowded_trip(seed) } else { crowded_trip_with_formulas(seed) }
+  trip.with_maybes = true
+  if trip.rules.is_empty() { trip.rules = [draw_rule(edit rng)] }
+  for edit cells in trip.harbors { forget_some(edit cells, edit rng) }
+  for edit cells in trip.moorings { forget_some(edit cells, edit rng) }
+  trip
+}
+
+fn forget_some(edit cells: Cells, edit rng: random.Rng) {
+  for position in [1, 2, 4] {
+    if rng.below(6) == 0 { cells[position] = none }
+  }
 }
 
 fn draw_cells(edit rng: random.Rng) -> Cells {

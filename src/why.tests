@@ -4,7 +4,7 @@ import server/scenarios { run_command }
 import ./choice { Choice }
 import ./helpers { output, refusal }
 import ./main
-import ./model { Berth, Trip, crowded_trip, crowded_trip_with_formulas }
+import ./model { Berth, Trip, crowded_trip, crowded_trip_with_formulas, crowded_trip_with_maybes }
 import ./plan { Plan }
 
 fn described(trip: Trip, berths: [Berth], berth: Berth) -> Text {
@@ -20,9 +20,14 @@ fn described(trip: Trip, berths: [Berth], berth: Berth) -> Text {
 // The margins that a choice is beaten by are left out.
 fn expected_reason(trip: Trip, berths: [Berth], unbeaten: [Berth], berth: Berth) -> Text {
   broken = trip.broken_rules(berth)
-  if not broken.is_empty() { return "ruled out by {broken.join(" and ")}" }
-  if unbeaten.has(berth) { return "unbeaten" }
-  winner = unbeaten.first_where(other => trip.prefers(other, berth)) else panic("it has a winner")
+  is_maybe = trip.is_maybe(berth)
+  if not broken.is_empty() and not is_maybe { return "ruled out by {broken.join(" and ")}" }
+  if unbeaten.has(berth) {
+    return if is_maybe { "unbeaten, but check {broken.join(" and ")}" } else { "unbeaten" }
+  }
+
+  rivals = unbeaten.filter(other => is_maybe or not trip.is_maybe(other))
+  winner = rivals.first_where(other => trip.prefers(other, berth)) else panic("it has a winner")
   "beaten by {described(trip, berths, winner)}"
 }
 
@@ -60,6 +65,10 @@ test "every choice gets the model's reason" (seed: u64, room: Room) with scenari
 
 test "every choice gets the model's reason with formulas" (seed: u64, room: Room) with scenarios {
   check_against_model(crowded_trip_with_formulas(seed), room)
+}
+
+test "every choice gets the model's reason with maybes" (seed: u64, room: Room) with scenarios {
+  check_against_model(crowded_trip_with_maybes(seed), room)
 }
 
 test "with no moorings, there's no choice to ask about" with scenarios {

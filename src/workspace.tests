@@ -4,7 +4,7 @@ import server/scenarios {
 }
 import ./helpers { files_in, output }
 import ./main
-import ./model { Trip, crowded_trip, crowded_trip_with_formulas }
+import ./model { Trip, crowded_trip, crowded_trip_with_formulas, crowded_trip_with_maybes }
 import ./search { Strategy }
 
 const points = "x,y\n1,5\n2,4\n9,9\n5,2\n3,3\n4,2\n5,1\n3,3\n"
@@ -174,6 +174,10 @@ test "a query can change its settings at every checkpoint" (seed: u64, runs: Run
 
 test "so can a query with formulas" (seed: u64, runs: Runs) with scenarios {
   check_with_pauses(crowded_trip_with_formulas(seed), runs)
+}
+
+test "so can a query with maybes" (seed: u64, runs: Runs) with scenarios {
+  check_with_pauses(crowded_trip_with_maybes(seed), runs)
 }
 
 // Clean locks a file while it finds out whether that's a leftover.
