@@ -3,10 +3,9 @@
 import ./choice { Choice }
 import ./definition { hides_no_unknown }
 import ./join { Half }
-import ./plan { fit_of }
 import ./pruner { Pruner }
 import ./row_file { RowFile }
-import ./screen { Screen, can_prune, costs_on, is_prunable, pair_conditions, suits_alone }
+import ./screen { PairScreen, Screen, can_prune, costs_on, is_prunable, suits_alone }
 import ./search { Search }
 import ./sorter
 
@@ -19,17 +18,13 @@ pub fn for_each<E>(search: Search, visit: fn(take Choice) fails E) {
 
   left = sorted_halves(search, Screen.new(search.plan, :left))
   right = sorted_halves(search, Screen.new(search.plan, :right))
-  conditions = pair_conditions(search.plan)
-  measures = search.plan.measures.filter(measure => measure.field.side == :both)
+  pairs = PairScreen.new(search.plan)
   var joined_count = 0, suitable_count = 0
   join.each_pair(left, right, search.database, search.settings.buffer, pair => {
     joined_count += 1
     var row = pair
     definition.work_out(search.plan.definitions, :both, edit row)
-    fit = fit_of(row, conditions, search.plan.with_maybes)
-    if fit is not :ruled_out {
-      if fit is :maybe { row.is_maybe = true }
-      row.costs += measures.map(measure => measure.cost(row))
+    if pairs.admit(edit row) {
       suitable_count += 1
       visit(row)
     }

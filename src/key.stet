@@ -9,12 +9,14 @@ const blank_number = Int.max_value()  // No ordinal is this large.
 
 pub fn encode(fields: [Field], row: Choice) -> List<u8> {
   claim result == encoding(fields, row)
-  claim has_values(row, fields) == not has_blank(fields, row)
+  claim has_values(row, fields) or any field in fields { filled_cell(row, field) is none }
 
   var encoded = List<u8>()
   for at, field in fields {
     invariant encoded == encoding(fields[..at], row)
-    invariant has_values(row, fields[..at]) == not has_blank(fields[..at], row)
+    invariant every done in fields[..at] {
+      is_same_value(row, done, row, done) or filled_cell(row, done) is none
+    }
 
     match field.kind {
       :number => encoded.put_be64(u64.wrap(field.ordinal(row) else blank_number))
@@ -29,6 +31,8 @@ pub fn encode(fields: [Field], row: Choice) -> List<u8> {
 }
 
 pub fn has_blank(fields: [Field], row: Choice) -> Bool {
+  claim result == any field in fields { filled_cell(row, field) is none }
+
   fields.any(field => field.cell(row).is_empty())
 }
 

@@ -78,7 +78,7 @@ pub fn Screen.new(plan: Plan, side: TableSide) -> Screen {
 }
 
 // These can only be tested after the join.
-pub fn pair_conditions(plan: Plan) -> List<Condition> {
+fn pair_conditions(plan: Plan) -> List<Condition> {
   claim every condition: Condition {
     result.has(condition) == (plan.conditions.has(condition) and crosses(condition))
   }
@@ -130,4 +130,43 @@ pub spec fn Screen.describes(self, half: Half) -> Bool {
   @has_values(half.row)
     and half.key == key.encoding(@key_fields, half.row)
     and half.compared == key.encoding(@compared_fields, half.row)
+}
+
+pub type PairScreen {
+  pub readonly plan: ProofOnly<Plan>,
+  conditions: List<Condition>,
+  with_maybes: Bool,
+  measures: List<Measure>,
+}
+  claim every condition: Condition {
+    @conditions.has(condition) == (@plan.conditions.has(condition) and crosses(condition))
+  }
+  claim @with_maybes == @plan.with_maybes
+  claim @measures == @plan.measures.filter(measure => measure.field.side == :both)
+
+pub fn PairScreen.new(plan: Plan) -> PairScreen {
+  claim result.plan == plan
+
+  PairScreen {
+    plan: proof_only(plan),
+    conditions: pair_conditions(plan),
+    with_maybes: plan.with_maybes,
+    measures: plan.measures.filter(measure => measure.field.side == :both),
+  }
+}
+
+// Returns false if the pair is ruled out. Otherwise it adds what neither half could tell alone.
+pub fn PairScreen.admit(self, edit pair: Choice) -> Bool {
+  claim pair.cells == old pair.cells and pair.origin == old pair.origin
+  claim result == suits_together(pair, @plan, @plan.with_maybes)
+  claim if result { pair.costs == old pair.costs + costs_on(pair, @plan, :both) }
+  claim if result {
+    pair.is_maybe == (old pair.is_maybe or not suits_together(pair, @plan, with_maybes: false))
+  }
+
+  fit = fit_of(pair, @conditions, @with_maybes)
+  if fit is :ruled_out { return false }
+  if fit is :maybe { pair.is_maybe = true }
+  pair.costs += @measures.map(measure => measure.cost(pair))
+  true
 }
