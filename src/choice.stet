@@ -54,6 +54,20 @@ pub spec fn is_unbeaten(row: Choice, rows: [Choice]) -> Bool {
   every other in rows { not knocks_out(other, row) }
 }
 
+// Asking for maybes neither hides a suitable choice nor adds one, and a maybe is listed just when
+// nothing at all is better.
+pub proof fn maybes_only_add_to_the_answer(row: Choice, rows: [Choice]) {
+  claim if not row.is_maybe {
+    is_unbeaten(row, rows) == every other in rows.filter(each => not each.is_maybe) {
+      not dominates(other.costs, row.costs)
+    }
+  }
+
+  claim if row.is_maybe {
+    is_unbeaten(row, rows) == every other in rows { not dominates(other.costs, row.costs) }
+  }
+}
+
 // One of the rows is as good as this one in every way, and so knocks out whatever this one does.
 pub spec fn is_covered(row: Choice, rows: [Choice]) -> Bool {
   any other in rows {

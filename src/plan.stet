@@ -344,6 +344,13 @@ pub inline fn fit_of(row: Choice, conditions: [Condition], with_maybes: Bool) ->
   claim (result is :suitable) == meets_all(row, conditions)
   claim (result is not :ruled_out) == is_let_in(row, conditions, with_maybes)
 
+  // No maybe comes unasked, and none is already known to be unsuitable.
+  claim if result is :maybe {
+    with_maybes and every condition in conditions {
+      if has_both_sides(row, condition) { meets(row, condition) }
+    }
+  }
+
   var fit = Fit.suitable
   for condition in conditions {
     if condition.holds(row) { continue }

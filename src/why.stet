@@ -11,7 +11,7 @@ import ./query
 import ./row_file { Reader, RowFile }
 import ./schema { Refused }
 import ./search { Search }
-import ./suitability { meets_all }
+import ./suitability { is_let_in, meets_all }
 
 type Finding = open | in_answer | beaten(Choice)
 
@@ -112,9 +112,13 @@ fn explain_batch<E>(plan: Plan, rows: [Choice], answer: RowFile<Choice>, print: 
     last Reader<Choice>.next returned some(row) and row == unbeaten
   }
 
+  claim before verdict(_, inquiry) { is_marked(inquiry.row, plan) }
+
   // The rows were found by other conditions than the query's, so no maybe is marked yet.
   var inquiries = List<Inquiry>(), open = List<Int>()
   for i, row in rows {
+    invariant every each in inquiries { is_marked(each.row, plan) }
+
     fit = fit_of(row, plan.conditions, plan.with_maybes)
     inquiries.push(Inquiry { row: Choice { ..row, is_maybe: fit is :maybe } })
     if fit is not :ruled_out { open.push(i) }
@@ -125,6 +129,11 @@ fn explain_batch<E>(plan: Plan, rows: [Choice], answer: RowFile<Choice>, print: 
   for inquiry in inquiries {
     print(printf.replace_control_chars("{describe(plan, inquiry.row)}: {verdict(plan, inquiry)}"))
   }
+}
+
+spec fn is_marked(row: Choice, plan: Plan) -> Bool {
+  row.is_maybe
+    == (is_let_in(row, plan.conditions, plan.with_maybes) and not meets_all(row, plan.conditions))
 }
 
 fn verdict(plan: Plan, inquiry: Inquiry) -> Text {
