@@ -70,7 +70,13 @@ pub fn Sieve.offer(edit self, row: Choice) -> Verdict {
     has_winner(held.costs, row.costs) and (held.beats(row) or held.loses_to(row))
   })
 
-  if rival is some(at) and @held[at].loses_to(row) { return :out_of_order }
+  if rival is some(at) and @held[at].loses_to(row) {
+    // The row that it beats was settled, and so was offered before it.
+    prove any other in @settled { other.costs == @held[at].costs }
+    prove every other in @settled { @offered.has(other) }
+    prove any earlier in @offered { dominates(row.costs, earlier.costs) }
+    return :out_of_order
+  }
 
   @offered = proof_only(@offered + [row])
   prove every other in @offered {

@@ -49,10 +49,6 @@ pub proof fn equal_keys_are_the_join(
   claim (left.key == right.key) == is_joined(pair, lefts.plan)
 
   key.same_bytes_mean_same_values(left.row, lefts.key_fields, right.row, rights.key_fields)
-  prove every i, fields in lefts.plan.keys {
-    is_same_value(pair, fields.0, pair, fields.1)
-      == is_same_value(left.row, lefts.key_fields[i], right.row, rights.key_fields[i])
-  }
 }
 
 // A row that's left out for a blank couldn't have been in the answer.
