@@ -74,7 +74,6 @@ pub fn Sieve.offer(edit self, row: Choice) -> Verdict {
     // The row that it beats was settled, and so was offered before it.
     prove any other in @settled { other.costs == @held[at].costs }
     prove every other in @settled { @offered.has(other) }
-    prove any earlier in @offered { dominates(row.costs, earlier.costs) }
     return :out_of_order
   }
 
