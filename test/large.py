@@ -86,6 +86,22 @@ resumed = subprocess.run([PROGRAM, "db", "query", QUERY, "-v"], check=True, capt
 assert resumed.stderr.startswith(b"resuming after pass ") and resumed.stdout == answers[0]
 assert os.listdir("db/checkpoints") == []
 
+# Some depths are uncharted. The best of those are added to the answer, and take nothing from it.
+uncharted = [(MOORINGS + i, rng.randrange(HARBORS), "", rng.randrange(120)) for i in range(50_000)]
+write_csv("uncharted.csv", "mooring,harbor,depth,shelter", uncharted)
+run("load", "moorings", "uncharted.csv")
+UNMEASURED = QUERY.replace("depth max, ", "")
+sure, maybes = (
+    [((*harbors[harbor][1:], 0, -shelter), (harbor, mooring)) for mooring, harbor, _, shelter in rows]
+    for rows in ([row for row in moorings if row[2] >= 200], uncharted)
+)
+best, best_of_all = unbeaten(sure), unbeaten(sure + maybes)
+listed = [f"{harbor},{mooring}," for harbor, mooring in best]
+listed += [f"{harbor},{mooring},depth >= 200" for harbor, mooring in best_of_all if mooring >= MOORINGS]
+assert len(listed) > len(best) and not set(best) <= set(best_of_all), "a maybe should beat a suitable choice"
+for way in ways:
+    assert sorted(run("query", f"{UNMEASURED} with maybes", *way).decode().splitlines()[1:]) == sorted(listed), way
+
 # Far more exact ties than the window holds are all kept.
 write_csv("ties.csv", "n,fee", ((i, 300) for i in range(200_000)))
 run("create", "ties", "n:number", "fee:number")
