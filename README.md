@@ -57,6 +57,7 @@ from TABLE [join TABLE on COLUMN = COLUMN and ...]
 [let NAME = FORMULA, ...]
 [where CONDITION and ...]
 skyline of COLUMN min | max, ...
+[with maybes]
 ```
 A column is `fee` or `harbors.fee`. A condition compares columns, numbers or `'text'` with `=`, `!=`,
 `<`, `<=`, `>` or `>=`, and may compare one table with the other. Conditions apply before any row is
@@ -79,6 +80,31 @@ you run the same text again, unless its tables have changed. One that had begun 
 Joining 500,000 harbors to 3,000,000 moorings on four measures took 6 s and 42 MB. Time grows with
 the rows times the size of the answer, so it's slow when little is beaten: 200,000 rows whose four
 measures all pulled against each other took 20 s, and a million didn't finish in 200 s.
+
+## Choices that are worth a closer look
+End a query with `with maybes` to see what a blank would hide. Nobody knows Rödlöga's fee.
+
+```sh
+doubtful='select name, kind from harbors join moorings on id = harbor
+          where depth >= 3 and fee <= 400
+          skyline of fee min, depth max with maybes'
+tmp/skyline tmp/db query "$doubtful"
+tmp/skyline tmp/db why "$doubtful" "id = 8"
+```
+```text
+name,kind,check
+Grinda,buoy,
+Finnhamn,jetty,
+Rödlöga,anchor,fee <= 400
+Rödlöga, anchor [harbors 8, moorings 10]: unbeaten, but check fee <= 400
+```
+A maybe is a choice that fails some conditions, but each only because a side is unknown. The last column,
+`check`, lists them. A maybe is listed unless a suitable choice or another maybe beats it, and unknown is
+still the worst on a measure. A blank still joins nothing, and fails the conditions that pick what
+`why` explains.
+
+**A maybe never knocks out a choice that meets your conditions,** since it may turn out to be unsuitable.
+So the rows with nothing to check are just those that you get without `with maybes`.
 
 ## Measures of your own
 `let` works out numbers for your boat, from where it lies today. Here any depth past 2.5 m counts for nothing.
@@ -133,11 +159,12 @@ query whose names have been looked up, and stop wherever rows go to disk. That a
 was put in it, that the external sort sorts, and that the join pairs up equal keys are only tested.
 
 **The answer, and its ties.** Proved:
-- "Beats" is the rule above. An exact tie never knocks a row out, and no two rows beat each other.
+- "Beats" is the rule above, except that a maybe only beats maybes. An exact tie never knocks a row out,
+  and no two rows beat each other.
   Lower is better for `min`, higher is better for `max`, and unknown is worse than either. A row enters
   the first pass, or the sort for a join, with just the query's measures. A pair has both its rows',
   and then those that are worked out from both.
-- On one table, every row that's found suitable enters the first pass. If that's a window pass, it
+- On one table, every row that's found suitable, or a maybe, enters the first pass. If that's a window pass, it
   judges every choice that enters it.
 - A pass of either kind hands on all that it should. What it writes as settled, plus the unbeaten rows
   of what it carries and spills, are exactly the unbeaten rows that it was given, with every tie and
@@ -154,18 +181,29 @@ that the settled rows are the ones that get printed.
 
 **Conditions and pruning.** Proved:
 - A condition holds just when both sides are known and compare as it says.
-- On one table, only rows that meet every condition enter the first pass. In a join, only rows that
-  meet their own table's conditions are sorted for pruning and joining, and only pairs that meet the
-  conditions across the join enter the first pass. Between them, those are all the conditions.
+- A row gets past a condition if it meets it, or if the query asks for maybes and a side is unknown.
+  On one table, only rows that get past every condition enter the first pass. In a join, only rows that
+  get past their own table's are sorted for pruning and joining, and only pairs that get past those
+  across the join enter the first pass. Between them, those are all the conditions.
 - Two rows get the same key just when the query joins them. A row that gets none, because of a blank,
-  couldn't have been in any suitable pair.
+  couldn't have been in any pair that's let in.
 - The pruner drops a row only for a kept row that beats it, with the same join key and the same values
-  in every column, number or text, that any condition compares across the join. With any partner that
-  suited the dropped row, the kept one makes a pair that's suitable too, and better. The pruner never
-  runs if a measure or a condition uses a formula of both tables.
+  or blanks in every column, number or text, that any condition compares across the join. With any partner that
+  suited the dropped row, the kept one makes a pair that's suitable too, and better. With one that made
+  it a maybe, the kept one makes a pair that's let in too, and better. The pruner never runs if
+  a measure or a condition uses a formula of both tables.
 - Every row that the pruner keeps is written to the file that the join reads.
 
 Only tested: that rows reach the pruner as they went into the sort, and that the join pairs them all.
+
+**Maybes.** Proved:
+- A row or a pair that's let in is marked as a maybe just when it fails a condition, and then each one
+  that it fails has an unknown side.
+- A suitable choice is unbeaten just when no suitable one is better, so maybes change nothing for it.
+  A maybe is unbeaten just when nothing that was let in is better.
+- The list that `check` and `why` print from has just the conditions that a row fails, as written and in order.
+
+Only tested: that a row keeps its mark through the sort and the files, and that the list is printed whole.
 
 **Formulas.** Proved:
 - If a formula reads an unknown cell, its own cell is blank when the row enters the sort for a join or
@@ -190,8 +228,8 @@ checked before its file is added to or cut.
 
 **Why.** Proved:
 - A winner that `why` picks was read from the answer, and does beat the choice.
-- It says "unbeaten" only of a choice that meets the conditions, and whose row numbers it has seen in
-  the answer. A right answer has either the choice or a winner, for any suitable choice.
+- It says plain "unbeaten" only of a choice that meets the conditions, and whose row numbers it has seen in
+  the answer. A right answer has either the choice or a winner, for any choice that's let in.
 
 That it found one or the other is checked for every choice. Its wording and margins are only tested.
 
@@ -199,7 +237,8 @@ If one of the program's checks on itself fails, that's a bug, and it stops with 
 
 Reading CSV and queries, looking up names, the order of numbers and printing are only tested, though
 reading a number is proved never to crash. Whole queries, under every strategy, and `why` are compared
-with a plain model, on generated tables, join keys, formulas, measures and conditions on numbers and text.
+with a plain model, on generated tables, join keys, formulas, measures and conditions on numbers and text,
+with and without maybes.
 
 ## The code
 `query` parses and `plan` looks up names. `candidates` puts each table through a `screen`, which

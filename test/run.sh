@@ -29,6 +29,20 @@ diff - reason <<END
 Utö, jetty, 350, 38, 2.8, 4 [harbors 6, moorings 8]: beaten by Finnhamn, jetty, 300, 25, 3, 4 [harbors 3, moorings 5] on fee 300 vs 350, distance 25 vs 38, depth 3 vs 2.8
 END
 
+doubtful='select name, kind from harbors join moorings on id = harbor
+          where depth >= 3 and fee <= 400
+          skyline of fee min, depth max with maybes'
+
+"$PROGRAM" db query "$doubtful" > answer
+"$PROGRAM" db why "$doubtful" "id = 8" >> answer
+diff - answer <<END
+name,kind,check
+Grinda,buoy,
+Finnhamn,jetty,
+Rödlöga,anchor,fee <= 400
+Rödlöga, anchor [harbors 8, moorings 10]: unbeaten, but check fee <= 400
+END
+
 "$PROGRAM" today create harbors id:number name:text fee:number distance:number lat:number lon:number
 "$PROGRAM" today create moorings harbor:number kind:text depth:number per_meter:number
 "$PROGRAM" today load harbors "$example/today/harbors.csv"
