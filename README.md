@@ -154,91 +154,82 @@ Nothing is pruned before the join if a measure or a condition uses a formula tha
 as `cost` does. On 500,000 harbors and 3,000,000 moorings, the query above took 8 s and 62 MB.
 
 ## What's proved, and what's tested
-The proofs are about the code that decides in memory, and the order of its calls. They start from a
-query whose names have been looked up, and stop wherever rows go to disk. That a file gives back what
-was put in it, that the external sort sorts, and that the join pairs up equal keys are only tested.
+The proofs cover the decisions that are made in memory, and the order of the steps. Every rule below
+also rests on these jobs, which are only tested:
+- Reading CSV and queries, looking up names, putting numbers in order, and printing. Reading a number is
+  proved never to crash.
+- Moving rows from one step to the next: that every stored row is looked at, that files and sorts lose
+  and change nothing, that sorts sort, and that the join pairs up all rows with equal keys.
 
-**The answer, and its ties.** Proved:
-- "Beats" is the rule above, except that a maybe only beats maybes. An exact tie never knocks a row out,
-  and no two rows beat each other.
-  Lower is better for `min`, higher is better for `max`, and unknown is worse than either. A row enters
-  the first pass, or the sort for a join, with just the query's measures. A pair has both its rows',
-  and then those that are worked out from both.
-- On one table, every row that's found suitable, or a maybe, enters the first pass. If that's a window pass, it
-  judges every choice that enters it.
-- A pass of either kind hands on all that it should. What it writes as settled, plus the unbeaten rows
-  of what it carries and spills, are exactly the unbeaten rows that it was given, with every tie and
-  no repeat. The window stays within its size, and a pass that spills gets rid of at least a full
-  window of rows.
-- A pass starts from the tables or from another pass's checkpoint, and there's no answer while rows are
-  left. If each pass is given what the one before left, the passes together settle exactly the answer.
-- The presorting order puts a winner before what it beats, and what a sorted pass spills stays so.
+Below, a choice is *let in* if it meets every condition, or is a maybe in a query `with maybes`.
 
-Checked on every run: that a pass is given as many rows as the last one left, and that no row in a
-sorted pass beats one that's already settled. Only tested: that they're the same rows, that every
-stored row is looked at, that the join and the first pass's presorting lose no suitable choice, and
-that the settled rows are the ones that get printed.
+**The answer, and its ties.** A query works in passes. Each drops some rows as beaten, settles some as
+unbeaten, and leaves the rest for the next. Proved:
+- "Beats" is the rule at the top of this page, except that a maybe only beats maybes. Rows that tie never
+  beat each other.
+- A choice is judged on just the query's measures. Lower is better for `min`, higher is better for `max`,
+  and unknown is worst.
+- No pass loses an unbeaten row or a tie, settles a beaten row, or repeats one. So if each is given what
+  the last one left, together they settle exactly the answer.
+- There's no answer while rows are left to judge.
+- The window stays within its size, and a pass that leaves rows gets rid of at least a full window of them.
+- The order for presorting puts a winner before what it beats.
+
+Checked on every run: that a pass is given as many rows as the last one left, and that no presorted row
+beats one that its pass has already settled. Only tested: that the settled rows are the ones that get printed.
 
 **Conditions and pruning.** Proved:
 - A condition holds just when both sides are known and compare as it says.
-- A row gets past a condition if it meets it, or if the query asks for maybes and a side is unknown.
-  On one table, only rows that get past every condition enter the first pass. In a join, only rows that
-  get past their own table's are sorted for pruning and joining, and only pairs that get past those
-  across the join enter the first pass. Between them, those are all the conditions.
-- Two rows get the same key just when the query joins them. A row that gets none, because of a blank,
-  couldn't have been in any pair that's let in.
-- The pruner drops a row only for a kept row that beats it, with the same join key and the same values
-  or blanks in every column, number or text, that any condition compares across the join. With any partner that
-  suited the dropped row, the kept one makes a pair that's suitable too, and better. With one that made
-  it a maybe, the kept one makes a pair that's let in too, and better. The pruner never runs if
-  a measure or a condition uses a formula of both tables.
-- Every row that the pruner keeps is written to the file that the join reads.
-
-Only tested: that rows reach the pruner as they went into the sort, and that the join pairs them all.
+- Only choices that are let in are compared. On one table, each that's found goes into the first pass.
+- Two rows get the same join key just when the query joins them. A row that's left out of the join for a
+  blank couldn't have been in any choice that's let in.
+- A row is pruned only for a kept row that beats it and has the same join key. Wherever the pruned row
+  would have been let in with a partner, the kept one is let in with that partner, and beats it.
+- Nothing is pruned if a measure or a condition uses a formula of both tables. Telling which tables a
+  formula reads is only tested.
 
 **Maybes.** Proved:
-- A row or a pair that's let in is marked as a maybe just when it fails a condition, and then each one
-  that it fails has an unknown side.
-- A suitable choice is unbeaten just when no suitable one is better, so maybes change nothing for it.
-  A maybe is unbeaten just when nothing that was let in is better.
-- The list that `check` and `why` print from has just the conditions that a row fails, as written and in order.
-
-Only tested: that a row keeps its mark through the sort and the files, and that the list is printed whole.
+- A choice that fails a condition on known values is never let in. One that's let in is marked as a
+  maybe just when it fails a condition.
+- Maybes change nothing for a choice that meets every condition. A maybe is unbeaten just when nothing
+  that was let in is better.
+- The list that `check` and `why` print from has just the conditions that the choice fails, in order.
 
 **Formulas.** Proved:
-- If a formula reads an unknown cell, its own cell is blank when the row enters the sort for a join or
-  the first pass, whichever comes next.
-- Each name gets a cell of its own, after those that it reads, and working it out changes no other cell.
-  Conditions and measures go by the cells, so what's proved of them above holds for names too.
-- `+ - * /`, `round` and turning a value into text never crash.
+- A formula that reads an unknown cell is unknown.
+- Working out a name changes no other value. Conditions and measures go by the value that it stores in
+  the row, so the rules above hold for names too.
+- Each of `+ - * /`, `round` and turning a value into text never crashes.
 
-Only tested: that a formula's value is right, including when a step makes it unknown, that a name is
-put with the table or tables that it reads, and that its cell is what gets printed. Arithmetic is
-compared with exact big integers, and whole answers with a table of every pair that Python worked out.
+Only tested: that a formula's value is right, including when a step makes it unknown, and that it's the
+value that gets printed. A name that reads no column, such as `draft = 1.8`, is only tested too, since
+conditions and later formulas use its value directly.
 
 **Checkpoints and tables.** Proved:
-- A query only builds on a checkpoint whose tables, both of them in a join, have the same columns,
-  files, sizes and checksums as those that it has open. It opens them all from one catalog.
-- A new table's or a load's rows, and their file's name, are synced before the catalog is saved.
+- A query takes its tables from one version of the database. It only resumes from a checkpoint whose
+  tables have the same columns, files, sizes and checksums as those.
+- A new table or a load only takes effect once its rows have been synced to disk.
 
-That a change is whole or absent, that a query resumes rightly and from its own checkpoint, and that
-damage is noticed are only tested, under simulated kills, power losses, failing disks, damaged files
-and concurrent commands. Stored data is checked against its checksums as it's read, and a table is
-checked before its file is added to or cut.
+Only tested: that a change happens whole or not at all, that a query resumes rightly and from its own
+checkpoint, and that damage is noticed. Stored data is checked against its checksums as it's read, and a
+table is checked before its file is added to or cut.
 
 **Why.** Proved:
-- A winner that `why` picks was read from the answer, and does beat the choice.
-- It says plain "unbeaten" only of a choice that meets the conditions, and whose row numbers it has seen in
-  the answer. A right answer has either the choice or a winner, for any choice that's let in.
+- A winner that `why` picks was read from the answer, and beats the choice on the measures that `why`
+  found for it.
+- It says plain "unbeaten" only of a choice that meets the conditions and is in the answer.
+- A right answer has either the choice or a winner, for any choice that's let in. That `why` found one
+  of them is checked on every run.
 
-That it found one or the other is checked for every choice. Its wording and margins are only tested.
+Only tested: that it finds all the choices that you asked about, with the right measures, and every other
+verdict as it's printed: "ruled out by", "unbeaten, but check", and "beaten by" with its margins.
 
 If one of the program's checks on itself fails, that's a bug, and it stops with exit code 101.
 
-Reading CSV and queries, looking up names, the order of numbers and printing are only tested, though
-reading a number is proved never to crash. Whole queries, under every strategy, and `why` are compared
-with a plain model, on generated tables, join keys, formulas, measures and conditions on numbers and text,
-with and without maybes.
+**The tests** compare whole queries, under every strategy, and `why` with a plain model. They generate
+the tables, join keys, formulas, measures and conditions, with and without maybes. Arithmetic is compared
+with exact big integers, and large answers with Python's. Storage is tried under simulated kills, power
+losses, failing disks, damaged files and concurrent commands.
 
 ## The code
 `query` parses and `plan` looks up names. `candidates` puts each table through a `screen`, which
