@@ -1,7 +1,8 @@
 // A command on one database never changes or damages another.
 import file_details
 import io
-import server/scenarios { main_host, start_command }
+import sim
+import server/scenarios { main_host, run_command, start_command, write_file }
 import ./helpers { output }
 import ./main
 
@@ -69,5 +70,63 @@ test "a load finishes in its own database when another takes the folder's place"
     expect load.wait_for_exit(1m) == 0
     expect contents(newcomer) == before
     expect harbors_in("old") == "id,fee\n2,200\n"
+  })
+}
+
+const small_window = "'select * from harbors skyline of id min, id max' --window 1 --buffer 2"
+
+table Command | arguments: Text {
+  create      | "create piers id:number"
+  add         | "load harbors more.csv"
+  replace     | "load harbors more.csv --replace"
+  refused     | "load harbors bad.csv"
+  drop        | "drop harbors"
+  clean       | "clean"
+  query       | "query {small_window}"
+  pause       | "query {small_window} --max-passes 1"
+  why         | "why {small_window} 'id > 0'"
+}
+
+// It has a paused query and a killed load's file, so that every command has something to remove.
+fn fill(folder: Str, fee: Int) {
+  write_file("more.csv", "id,fee\n9,900\n")
+  write_file("bad.csv", "id,fee\n9,free\n")
+  _ = output("{folder} create harbors id:number fee:number")
+  _ = output("{folder} load harbors -", "id,fee\n1,{fee}\n2,{fee}\n3,{fee}\n")
+  expect run_command("{folder} {Command.pause.arguments}").exit_code == 4
+  main_host().run_function(() => io.save("./{folder}/2.rows", "from a killed load"))
+}
+
+test "whenever the folder is switched, a command keeps to one database" with scenarios {
+  set_time_limit(120s)
+  (command, switch) = (each(Command.all), each(Switch.all))
+  scenarios.run(main.main, autostart: false, () => {
+    switch.prepare()
+    for folder in ["db", "old_twin"] { fill(folder, 100) }
+    for folder in ["new", "new_twin"] { fill(folder, 2000) }
+    (old_before, new_before) = (contents("old_twin"), contents("new_twin"))
+
+    last = if command is :query | :pause | :why { 180 } else { 70 }
+    operation = each(1..=last)
+    (outcome, switched) = sim.pause_at_file_operation(
+      operation,
+      1m,
+      () => run_command("db {command.arguments}"),
+      _ => switch.apply(),
+    )
+
+    if operation == last { expect switched is none }  // So no operation was left out.
+    newcomer = switched else return
+
+    // The switch may have come before the command began.
+    (used, twin) = if contents(newcomer) == new_before {
+      ("old", "old_twin")
+    } else {
+      expect contents("old") == old_before
+      (newcomer[..], "new_twin")
+    }
+
+    expect outcome == run_command("{twin} {command.arguments}")
+    expect contents(used) == contents(twin)
   })
 }

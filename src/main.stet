@@ -66,6 +66,26 @@ table Exit       | code: u8 {
 }
 
 fn run(database: Path, command: Command) -> Exit {
+  // The path may come to name another database, so a command opens it once, and then only changes
+  // files through that open folder.
+  claim io.Folder.open_to_edit.calls.size <= 1
+  claim before io.make_folders { not io.Folder.open_to_edit called }
+  claim never uses files except [
+    files.read,
+    io.make_folders,
+    io.Folder.open_to_edit,
+    io.Folder.create_new,
+    io.Folder.lock,
+    io.Folder.make_folders,
+    io.Folder.open_to_write,
+    io.Folder.remove,
+    io.Folder.save,
+    io.Folder.sync,
+    io.File.resize,
+    io.File.sync,
+    io.File.write_at,
+  ]
+
   match command {
     :create(name, columns) => store.create_table(database, name, schema.parse_columns(columns))
     :load(name, file, options) => load(database, name, file.path(), options)
