@@ -22,6 +22,7 @@
 10. A choice that fails a condition on known values is never listed, and every listed maybe says all that
     I have to check.
 11. Queries without `with maybes` keep their answers and speed.
+12. A command on one database never changes or damages another.
 
 ## Other rules
 - A number has up to 17 significant digits, and is 0 or from 1e-50 to just under 1e51 in size. Any other
@@ -35,6 +36,9 @@
 - Loading a file twice adds its rows twice.
 - A change that ends with exit code 3 may still have been made, so look at `tables` before repeating a load.
 - A new database needs a missing or empty folder, and a query needs to be able to write in it.
+- A command finishes in the database that it began in, even if the folder is moved or another takes its
+  place. If the folder is deleted, it fails with exit code 3.
+- The database's folder may be a symbolic link, but none of its files may be, nor `checkpoints`.
 - Changes wait for each other. A query waits for no change, and sees the tables as they were when it began.
 - Two runs of the same query text take turns. Different queries run side by side.
 - The first pass includes the join, so a query that's interrupted before that pass ends starts again.

@@ -34,7 +34,7 @@ pub fn answer(search: Search) -> RowFile<Choice> {
     run_passes(search, work, none)
   }
 
-  work.discard()
+  work.discard(search.database)
   rows
 }
 

@@ -1,5 +1,6 @@
 // A merge join of two files that are sorted by key.
 import bytes { Bytes }
+import io
 import ./choice { Capacity, Choice }
 import ./row_file { Reader, RowFile }
 
@@ -33,7 +34,7 @@ pub fn combine(left: Choice, right: Choice) -> Choice {
 pub fn each_pair<E>(
   left: RowFile<Half>,
   right: RowFile<Half>,
-  scratch_folder: Path,
+  scratch_folder: io.Folder,
   capacity: Capacity,
   visit: fn(take Choice) fails E,
 ) {
@@ -57,7 +58,7 @@ fn read_partners(
   edit reader: Reader<Half>,
   edit next: Half?,
   key: [u8],
-  scratch_folder: Path,
+  scratch_folder: io.Folder,
   capacity: Capacity,
 ) -> Partners {
   var held = List<Choice>(), spill: row_file.Writer<Choice>? = none

@@ -1,7 +1,6 @@
 // The command line: it reads the arguments, calls the engine, and turns failures into exit codes.
 import cli
 import csv
-import file_changes
 import io
 import system
 import ./choice { Capacity }
@@ -89,15 +88,15 @@ fn run(database: Path, command: Command) -> Exit {
   match command {
     :create(name, columns) => store.create_table(database, name, schema.parse_columns(columns))
     :load(name, file, options) => load(database, name, file.path(), options)
-    :drop(name) => store.drop_table(database, name)
-    :tables => list_tables(database)
+    :drop(name) => store.drop_table(store.open(database), name)
+    :tables => list_tables(store.open(database))
     :query(text, tuning) => {
       search.with_open(database, text, tuning.settings(), opened => print_answer(opened))
     }
     :why(text, about, tuning) => {
       search.with_open(database, text, tuning.settings(), opened => print_reasons(opened, about))
     }
-    :clean => clean(database)
+    :clean => clean(store.open(database))
   }
 
   :done
@@ -105,12 +104,12 @@ fn run(database: Path, command: Command) -> Exit {
 
 fn load(database: Path, name: Str, file: Path?, options: Load) {
   var input = io.reader_or_stdin(file)
-  store.load(database, name, options.replace, (columns, edit writer) => {
+  store.load(store.open(database), name, options.replace, (columns, edit writer) => {
     csv_input.each_row(edit input, columns, row => writer.add(row))
   })
 }
 
-fn list_tables(database: Path) {
+fn list_tables(database: io.Folder) {
   for each in store.tables(database) {
     columns = each.columns.map(column => "{column.name}:{column.kind.name}").join(" ")
     print_line("{each.name} ({each.extent.rows.with_noun("row", "rows")}) {columns}")
@@ -137,14 +136,13 @@ fn print_reasons(opened: Search, about: Str) {
   io.with_stdout(add => why.explain(opened, about, line => add("{line}\n")))
 }
 
-fn clean(database: Path) {
+fn clean(database: io.Folder) {
   // It has to work on a full disk, so it only removes files and cuts them.
   claim never uses files except [
     files.read,
-    io.lock,
-    io.sync,
-    io.remove,
-    file_changes.remove_temps,
+    io.Folder.lock,
+    io.Folder.sync,
+    io.Folder.remove,
     row_file.extend,
   ]
 

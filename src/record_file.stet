@@ -4,14 +4,14 @@ import crc
 import io
 import ./row_file { Damaged }
 
-pub fn save<T: Bytes<Anywhere>>(path: Path, value: T) {
+pub fn save<T: Bytes<Anywhere>>(folder: io.Folder, name: Str, value: T) {
   encoded = bytes.encode(value)
-  io.save(path, concat([crc.crc64(0, encoded).le_bytes(), encoded]))
+  folder.save(name, concat([crc.crc64(0, encoded).le_bytes(), encoded]))
 }
 
 // Returns none if there's no such file.
-pub fn load<T: Bytes<Anywhere> + Owned>(path: Path) -> T? {
-  file = io.open(path) catch io.Error { reason: :missing, .. } { return none }
+pub fn load<T: Bytes<Anywhere> + Owned>(folder: io.Folder, name: Str) -> T? {
+  file = folder.open(name) catch io.Error { reason: :missing, .. } { return none }
   contents = file.read_all()
   damaged = Damaged { file_name: file.name }
   checksum = contents.le64(0) else fail damaged

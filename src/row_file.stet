@@ -4,10 +4,8 @@
 // continues the one before it, so the last one vouches for the whole file. A file is only ever
 // added to, and whoever keeps it also keeps its Extent. Anything past that is left from unfinished
 // work.
-import backoff
 import bytes { Anywhere, Bytes }
 import crc
-import file_changes
 import io
 
 const header_bytes = 16
@@ -23,8 +21,8 @@ pub type RowFile<T> {
   pub readonly added: ProofOnly<List<T>> = proof_only([]),  // What its Writer put at its end.
 }
 
-pub fn open<T>(path: Path, extent: Extent) -> RowFile<T> {
-  RowFile<T> { file: io.open(path), extent }
+pub fn open<T>(folder: io.Folder, name: Str, extent: Extent) -> RowFile<T> {
+  RowFile<T> { file: folder.open(name), extent }
 }
 
 pub fn RowFile.sync(self) { @file.sync() }
@@ -87,20 +85,30 @@ pub type Writer<T> {
 }
 
 // Continues a file from the end of its extent. With an empty extent, this starts a new file.
-pub fn extend<T>(path: Path, extent: Extent) -> Writer<T> {
+pub fn extend<T>(folder: io.Folder, name: Str, extent: Extent) -> Writer<T> {
   claim if succeeds { result.extent == extent and result.added.size == 0 }
 
-  file = io.open_to_write(path, durable: false)
+  file = folder.open_to_write(name, durable: false)
   if file.size() < extent.bytes { fail Damaged { file_name: file.name } }
   file.resize(extent.bytes)
   Writer<T> { file, start: extent.bytes, extent }
 }
 
 // Starts a file with no name, which is gone once it's dropped or the program ends.
-pub fn scratch<T>(folder: Path) -> Writer<T> {
-  // It has a name for a moment, and if `clean` takes it for a leftover just then, this fails.
-  file = backoff.retry_any_failure(() => file_changes.create_unnamed(folder), first_delay: 10ms)
+pub fn scratch<T>(folder: io.Folder) -> Writer<T> {
+  // It has a name for a moment, and it does no harm if `clean` is the first to remove that.
+  name = "tmp-{List.filled_by(4, _ => "{Random.below(1 << 32)}").join("-")}"
+  file = folder.create_new(name, replacing: none, mode: 0o600)
+  folder.remove(name, durable: false)
   Writer<T> { file, extent: Extent {} }
+}
+
+// It's what `scratch` leaves if it's killed while its file has a name.
+pub fn is_scratch(entry: io.Entry) -> Bool {
+  numbers = entry.name.strip_prefix("tmp-") else return false
+  entry.stat.size == 0
+    and numbers.count("-") == 3
+    and numbers.split('-').all(number => number.parse_digits(10) is not none)
 }
 
 pub fn Writer.add<T: Bytes<Anywhere>>(edit self, row: T) {

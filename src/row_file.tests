@@ -1,16 +1,19 @@
+import io
 import system { FakeDisk }
 
 with Fs, Disk, FileInfo, FileControl = FakeDisk.new()
 
+fn here() -> io.Folder { io.Folder.open_to_edit(".") }
+
 fn add_all(extent: Extent, rows: [Text]) -> Extent {
-  var writer = extend<Text>("rows", extent)
+  var writer = extend<Text>(here(), "rows", extent)
   for row in rows { writer.add(row) }
   writer.finish().extent
 }
 
 fn read_all(extent: Extent) -> List<Text> {
   var rows = List<Text>()
-  open<Text>("rows", extent).each(row => rows.push(row))
+  open<Text>(here(), "rows", extent).each(row => rows.push(row))
   rows
 }
 
@@ -49,9 +52,9 @@ test "a file that was cut isn't added to" {
   expect add_all(extent, ["cd"]) fails Damaged { .. }
 }
 
-test "a scratch file is still made if clean takes the first one for a leftover" {
-  Disk.lock.answer_next(:failed(:busy))
-  var writer = scratch<Text>(".")
+test "a scratch file is still made if clean takes it for a leftover" {
+  FileControl.remove_in.answer_next(:failed(:missing))
+  var writer = scratch<Text>(here())
   writer.add("ab")
   rows = writer.finish()
   var reader = rows.reader()

@@ -1,4 +1,5 @@
 // One query over one moment's tables, and how it's to be run. No setting changes the answer.
+import io
 import system
 import ./choice { Capacity }
 import ./plan { Condition, Plan }
@@ -18,7 +19,7 @@ pub data Settings {
 }
 
 pub data Search {
-  database: Path,
+  database: read io.Folder,
   text: Text,
   plan: Plan,
   files: [RowFile<store.Row>],  // There's one for each of the plan's tables.
@@ -27,7 +28,7 @@ pub data Search {
   where files.size == 2
     or (files.size == 1 and plan.conditions.all(condition => not condition.reads(:right)))
 
-pub fn with_open<E>(database: Path, text: Str, settings: Settings, use: fn(Search) fails E) {
+pub fn with_open<E>(path: Path, text: Str, settings: Settings, use: fn(Search) fails E) {
   // Opening them one at a time could mix tables from before and after a change.
   claim store.open_tables.calls.size <= 1
 
@@ -35,6 +36,7 @@ pub fn with_open<E>(database: Path, text: Str, settings: Settings, use: fn(Searc
   var names: List<Text> = [asked.table_name]
   if asked.join is some(join) { names.push(join.table_name) }
 
+  database = store.open(path)
   (tables, files) = store.open_tables(database, names)
   use(Search { database, text, plan: plan.make(asked, tables), files, settings })
 }

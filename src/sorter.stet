@@ -1,12 +1,13 @@
 // An external merge sort, which holds a limited number of rows in memory.
 import bytes { Anywhere, Bytes }
+import io
 import ./choice { Capacity }
 import ./row_file { RowFile }
 
 const runs_per_merge = 16
 
 pub type Sorter<T> {
-  scratch_folder: Path,
+  scratch_folder: read io.Folder,
   capacity: Capacity,
   held: List<T> = [],
 
@@ -14,7 +15,7 @@ pub type Sorter<T> {
   levels: List<List<RowFile<T>>> = [],
 }
 
-pub fn new<T>(scratch_folder: Path, capacity: Capacity) -> Sorter<T> {
+pub fn new<T>(scratch_folder: io.Folder, capacity: Capacity) -> Sorter<T> {
   Sorter<T> { scratch_folder, capacity }
 }
 

@@ -5,8 +5,8 @@ import ./choice { Capacity }
 with Fs, Disk, FileInfo, FileControl = FakeDisk.new()
 
 fn sorted_on_disk(numbers: [Int], capacity: Capacity) -> List<Int> {
-  io.make_folders("scratch")
-  var sorter = new<Int>("scratch", capacity), sorted = List<Int>()
+  folder = io.Folder.open_or_create("scratch")
+  var sorter = new<Int>(folder, capacity), sorted = List<Int>()
   for each in numbers {
     sorter.add(each)
     expect sorter.held.size <= capacity

@@ -4,8 +4,10 @@
 // change writes and syncs its rows first, and takes effect when the catalog is replaced. Changes
 // take turns by a lock on the folder. Readers need none, since committed rows are never overwritten
 // and a file's number is never used twice.
+//
+// A command opens the folder once, and reaches every file through it. So it stays in one database,
+// even if the path comes to name another.
 import bytes { Bytes }
-import file_changes
 import file_trees
 import io
 import ./record_file
@@ -35,18 +37,20 @@ fn Catalog.take_file_number(edit self) -> Int {
 
 fn file_name(file_number: Int) -> Text { "{file_number}.rows" }
 
-fn rows_path(folder: Path, file_number: Int) -> Path { "{folder}/{file_name(file_number)}" }
-
 fn no_database() -> Refused { Refused { message: "there's no database in that folder" } }
 
-fn read_catalog(folder: Path) -> Catalog {
-  record_file.load<Catalog>("{folder}/catalog") else fail no_database()
+pub fn open(path: Path) -> io.Folder {
+  io.Folder.open_to_edit(path) catch io.Error { reason: :missing, .. } { fail no_database() }
 }
 
-pub fn tables(folder: Path) -> List<Table> { read_catalog(folder).tables }
+fn read_catalog(folder: io.Folder) -> Catalog {
+  record_file.load<Catalog>(folder, "catalog") else fail no_database()
+}
+
+pub fn tables(folder: io.Folder) -> List<Table> { read_catalog(folder).tables }
 
 // Returns these tables as they were at one moment. Later changes don't affect the open files.
-pub fn open_tables(folder: Path, names: [Text]) -> (List<Table>, List<RowFile<Row>>) {
+pub fn open_tables(folder: io.Folder, names: [Text]) -> (List<Table>, List<RowFile<Row>>) {
   claim if succeeds {
     any read_catalog returned seen {
       every each in result.0 { seen.tables.has(each) }
@@ -63,7 +67,7 @@ pub fn open_tables(folder: Path, names: [Text]) -> (List<Table>, List<RowFile<Ro
     catalog = read_catalog(folder)
     found = names.map(name => catalog.tables[catalog.position(name)])
     files = found.map(
-      each => row_file.open<Row>(rows_path(folder, each.file_number), each.extent)
+      each => row_file.open<Row>(folder, file_name(each.file_number), each.extent)
     ) catch e {
       // A change may have replaced or dropped a table since the catalog was read.
       if e.reason is :missing and read_catalog(folder) != catalog { continue }
@@ -75,11 +79,12 @@ pub fn open_tables(folder: Path, names: [Text]) -> (List<Table>, List<RowFile<Ro
 }
 
 // Makes the database too, if the folder is missing or empty.
-pub fn create_table(folder: Path, name: Str, columns: [Column]) {
-  claim before record_file.save { are_rows_durable(folder) }
+pub fn create_table(path: Path, name: Str, columns: [Column]) {
+  claim before record_file.save(saved_in, _, _) { are_rows_durable(saved_in) }
 
   schema.check_name(name)
-  io.make_folders(folder)
+  io.make_folders(path)
+  folder = open(path)
   change(folder, may_be_new: true, (edit catalog) => {
     if catalog.tables.any(each => each.name == name) {
       fail Refused { message: "there's already a table called {name}" }
@@ -92,7 +97,7 @@ pub fn create_table(folder: Path, name: Str, columns: [Column]) {
   })
 }
 
-pub fn drop_table(folder: Path, name: Str) {
+pub fn drop_table(folder: io.Folder, name: Str) {
   change(folder, may_be_new: false, (edit catalog) => {
     catalog.tables.remove(catalog.position(name))
   })
@@ -100,7 +105,7 @@ pub fn drop_table(folder: Path, name: Str) {
 
 // Adds the rows that `fill` writes, after the table's rows or in place of them.
 pub fn load<E>(
-  folder: Path,
+  folder: io.Folder,
   name: Str,
   replaces: Bool,
   fill: fn([Column], edit Writer<Row>) fails E,
@@ -126,31 +131,33 @@ pub fn load<E>(
   })
 }
 
-fn start(folder: Path, file_number: Int) -> Writer<Row> {
-  row_file.extend<Row>(rows_path(folder, file_number), Extent {})
+fn start(folder: io.Folder, file_number: Int) -> Writer<Row> {
+  row_file.extend<Row>(folder, file_name(file_number), Extent {})
 }
 
 // Cuts off what unfinished loads have left after a table's rows. A damaged file is left as it is,
 // since what's cut may be all that could be rescued, and what's added could never be read.
-fn reopen(folder: Path, stored: Table) -> Writer<Row> {
-  path = rows_path(folder, stored.file_number)
-  if not io.exists(path) { fail Damaged { file_name: path.display() } }
-  row_file.open<Row>(path, stored.extent).verify()
-  row_file.extend<Row>(path, stored.extent)
+fn reopen(folder: io.Folder, stored: Table) -> Writer<Row> {
+  name = file_name(stored.file_number)
+  if not folder.exists(name) { fail Damaged { file_name: folder.name_of(name) } }
+  row_file.open<Row>(folder, name, stored.extent).verify()
+  row_file.extend<Row>(folder, name, stored.extent)
 }
 
 // The rows that have been written, and the name of their file, would survive a power cut.
-spec fn are_rows_durable(folder: Path) -> Bool {
+spec fn are_rows_durable(folder: io.Folder) -> Bool {
   Writer.finish returned _
-    and after Writer.finish returned _ { io.File.sync returned _ and io.sync(folder) returned _ }
+    and after Writer.finish returned _ {
+      io.File.sync returned _ and io.Folder.sync(folder, "") returned _
+    }
 }
 
 // Frees the space that interrupted changes have left. A damaged table is reported at the end.
-pub fn tidy(folder: Path) {
-  _lock = take_turn(folder)
+pub fn tidy(folder: io.Folder) {
+  _lock = folder.lock()
   catalog = read_catalog(folder)
   remove_unused_files(folder, catalog)
-  _ = file_changes.remove_temps(folder)
+  remove_temps(folder)
 
   var damage = List<Damaged>()
   for each in catalog.tables {
@@ -160,15 +167,18 @@ pub fn tidy(folder: Path) {
   if damage.first() is some(first) { fail first }
 }
 
-fn take_turn(folder: Path) -> io.Lock {
-  if not io.exists(folder) { fail no_database() }
-  io.lock("{folder}/")
+// Only a change saves files here, so under the folder's lock no save is still going on.
+fn remove_temps(folder: io.Folder) {
+  for entry in folder.list() {
+    is_temp = file_trees.is_unfinished(entry.name) or row_file.is_scratch(entry)
+    if is_temp and entry.stat.kind is :file { folder.remove(entry.name, durable: false) }
+  }
 }
 
 // Every change to the tables goes through here.
-fn change<E>(folder: Path, may_be_new: Bool, apply: fn(edit Catalog) fails E) {
-  _lock = take_turn(folder)
-  is_new = may_be_new and not io.exists("{folder}/catalog")
+fn change<E>(folder: io.Folder, may_be_new: Bool, apply: fn(edit Catalog) fails E) {
+  _lock = folder.lock()
+  is_new = may_be_new and not folder.exists("catalog")
   if is_new and not is_unused(folder) {
     fail Refused { message: "a new database needs an empty folder" }
   }
@@ -177,27 +187,27 @@ fn change<E>(folder: Path, may_be_new: Bool, apply: fn(edit Catalog) fails E) {
   remove_unused_files(folder, catalog)  // The last change may have been interrupted.
 
   apply(edit catalog)
-  io.sync(folder)  // A new file's name has to be durable before the catalog refers to it.
-  record_file.save("{folder}/catalog", catalog)
+  folder.sync()  // A new file's name has to be durable before the catalog refers to it.
+  record_file.save(folder, "catalog", catalog)
   remove_unused_files(folder, catalog)
 }
 
 // The folder has nothing but what an interrupted first `create_table` may have left.
-fn is_unused(folder: Path) -> Bool {
-  io.list(folder).all(entry => {
+fn is_unused(folder: io.Folder) -> Bool {
+  folder.list().all(entry => {
     file_trees.is_unfinished(entry.name) or (entry.name == file_name(1) and entry.stat.size == 0)
   })
 }
 
-fn remove_unused_files(folder: Path, catalog: Catalog) {
-  claim before io.remove { io.sync(folder) returned _ }
+fn remove_unused_files(folder: io.Folder, catalog: Catalog) {
+  claim before io.Folder.remove { io.Folder.sync(folder, "") returned _ }
 
-  for name in io.list_names(folder) {
+  for name in folder.list_names() {
     file_number = name.strip_suffix(".rows")?.parse_digits(10) else continue
     is_ours = name == file_name(file_number) and 1 <= file_number <= catalog.next_file_number
     if is_ours and not catalog.tables.any(each => each.file_number == file_number) {
-      io.sync(folder)  // Otherwise a power cut could bring back a catalog that needs the file.
-      io.remove("{folder}/{name}")
+      folder.sync()  // Otherwise a power cut could bring back a catalog that needs the file.
+      folder.remove(name)
     }
   }
 }

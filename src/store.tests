@@ -1,6 +1,7 @@
+import file_details
 import server/scenarios {
-  CommandResult, check_all_or_nothing, check_concurrent, read_file, read_file_bytes, remove_file,
-  run_command, write_file,
+  CommandResult, check_all_or_nothing, check_concurrent, main_host, read_file, read_file_bytes,
+  remove_file, run_command, write_file,
 }
 import ./helpers { files_in, output, refusal }
 import ./main
@@ -55,6 +56,14 @@ test "a folder with other files isn't taken over" with scenarios {
     write_file("mine/{lookalike}", "precious")
     expect run_command("mine clean") == refusal("there's no database in that folder")
     expect files_in("mine") == ["7.rows", lookalike]
+  })
+}
+
+test "the tables of a folder that can't be written are still listed" with scenarios {
+  with_table(() => {
+    main_host().run_function(() => file_details.chmod("db", 0o555))
+    expect output("db tables") == "harbors (0 rows) name:text fee:number\n"
+    expect run_command("db drop harbors").exit_code == 3
   })
 }
 

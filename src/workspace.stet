@@ -30,66 +30,68 @@ Checkpoint is Bytes
 
 pub fn Checkpoint.left(self) -> Int { @carried.size + @spilled.rows }
 
-pub type Workspace { parent: Path, folder: Path, lock: io.Lock }
+pub type Workspace { name: Text, folder: io.Folder, lock: io.Lock }
 
 // Waits for any other run of the same query to end.
-pub fn enter(database: Path, query_text: Str) -> Workspace {
-  parent: Path = "{database}/checkpoints"
-  folder: Path = "{parent}/{codec.hex(sha256.sha256(query_text))}"
-  io.make_folders(parent)
+pub fn enter(database: io.Folder, query_text: Str) -> Workspace {
+  name = codec.hex(sha256.sha256(query_text))
+  database.make_folders("checkpoints")
+  parent = database.subfolder("checkpoints")
   loop {
-    if try_lock(parent, folder) is some(lock) { return Workspace { parent, folder, lock } }
-    if tasks.sleep(50ms) is not :woke { fail io.error(folder, :canceled) }
+    if take try_enter(parent, name) is some(work) { return work }
+    if tasks.sleep(50ms) is not :woke { fail parent.error(name, :canceled) }
   }
 }
 
-fn try_lock(parent: Path, folder: Path) -> io.Lock? {
-  _parent_lock = io.lock("{parent}/")
-  io.make_folders(folder)
-  lock_if_idle(folder)
+fn try_enter(parent: io.Folder, name: Str) -> Workspace? {
+  _parent_lock = parent.lock()
+  parent.make_folders(name)
+  lock_if_idle(parent, name)
 }
 
-fn lock_if_idle(folder: Path) -> io.Lock? {
-  io.lock("{folder}/", 0s) catch io.Error { reason: :busy, .. } { return none }
+fn lock_if_idle(parent: io.Folder, name: Str) -> Workspace? {
+  folder = parent.subfolder(name)
+  lock = folder.lock(0s) catch io.Error { reason: :busy, .. } { return none }
+  Workspace { name, folder, lock }
 }
 
-pub fn Workspace.discard(take self) {
-  _parent_lock = io.lock("{@parent}/")
-  @remove()
+pub fn Workspace.discard(take self, database: io.Folder) {
+  parent = database.subfolder("checkpoints")
+  _parent_lock = parent.lock()
+  @remove(parent)
 }
 
 // Discards the work of every query that isn't running, and returns how many there were.
-pub fn discard_idle(database: Path) -> Int {
-  parent: Path = "{database}/checkpoints"
-  if not io.exists(parent) { return 0 }
+pub fn discard_idle(database: io.Folder) -> Int {
+  if not database.exists("checkpoints") { return 0 }
 
-  _parent_lock = io.lock("{parent}/")
+  parent = database.subfolder("checkpoints")
+  _parent_lock = parent.lock()
   var count = 0
-  for name in io.list_names(parent) {
+  for name in parent.list_names() {
     if codec.from_hex(name)?.size != 32 { continue }  // It isn't a query's.
-    folder: Path = "{parent}/{name}"
-    lock = lock_if_idle(folder) else continue
-    Workspace { parent, folder, lock }.remove()
+    work = lock_if_idle(parent, name) else continue
+    work.remove(parent)
     count += 1
   }
 
   count
 }
 
-fn Workspace.remove(take self) {
+fn Workspace.remove(take self, parent: io.Folder) {
   @clear()
-  io.remove(@folder)
+  parent.remove(@name)
 }
 
 // The checkpoint goes first, so that it never outlasts the files that it refers to.
 pub fn Workspace.clear(self) {
-  io.remove("{@folder}/checkpoint")
+  @folder.remove("checkpoint")
   @remove_all_but([])
 }
 
 fn Workspace.remove_all_but(self, kept: [Text]) {
-  for name in io.list_names(@folder) {
-    if not kept.has(name) { io.remove("{@folder}/{name}", durable: false) }
+  for name in @folder.list_names() {
+    if not kept.has(name) { @folder.remove(name, durable: false) }
   }
 }
 
@@ -97,7 +99,7 @@ fn Workspace.remove_all_but(self, kept: [Text]) {
 pub fn Workspace.checkpoint(self, tables: [Table]) -> Checkpoint? {
   claim if succeeds and result is some(found) { found.tables == tables }
 
-  saved = try record_file.load<Checkpoint>("{@folder}/checkpoint")
+  saved = try record_file.load<Checkpoint>(@folder, "checkpoint")
   if saved.tables == tables { saved } else { none }
 }
 
@@ -115,7 +117,7 @@ pub fn Workspace.input_after(self, latest: Checkpoint?) -> Input {
   claim if succeeds { is_left_by(result, latest) }
 
   saved = latest else return :tables
-  spilled = row_file.open<Choice>("{@folder}/{spill_name(saved.passes)}", saved.spilled) catch e {
+  spilled = row_file.open<Choice>(@folder, spill_name(saved.passes), saved.spilled) catch e {
     if e.reason is :missing { fail Damaged { file_name: e.path } }
     fail e
   }
@@ -131,11 +133,8 @@ pub fn Workspace.output_after(self, latest: Checkpoint?) -> Output {
   }
 
   Output {
-    settled: row_file.extend<Choice>("{@folder}/settled", latest?.settled else Extent {}),
-    spill: row_file.extend<Choice>(
-      "{@folder}/{spill_name((latest?.passes else 0) + 1)}",
-      Extent {},
-    ),
+    settled: row_file.extend<Choice>(@folder, "settled", latest?.settled else Extent {}),
+    spill: row_file.extend<Choice>(@folder, spill_name((latest?.passes else 0) + 1), Extent {}),
   }
 }
 
@@ -147,7 +146,7 @@ pub fn Workspace.save(
 ) {
   settled.sync()
   spilled.sync()
-  io.sync(@folder)
-  record_file.save("{@folder}/checkpoint", checkpoint)
+  @folder.sync()
+  record_file.save(@folder, "checkpoint", checkpoint)
   @remove_all_but(["checkpoint", "settled", spill_name(checkpoint.passes)])
 }

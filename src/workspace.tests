@@ -180,13 +180,22 @@ test "so can a query with maybes" (seed: u64, runs: Runs) with scenarios {
   check_with_pauses(crowded_trip_with_maybes(seed), runs)
 }
 
-// Clean locks a file while it finds out whether that's a leftover.
 test "a query gets its answer, whichever of its new files clean is looking at" with scenarios {
+  set_time_limit(120s)
+  with_points(() => check_concurrent("{query} --buffer 4", "db clean", reads: [query]))
+}
+
+test "clean removes the temporary files of a killed command, and no others" with scenarios {
   with_points(() => {
-    for _ in 0..each(0..8) { Disk.lock.answer_next(:done) }
-    Disk.lock.answer_next(:failed(:busy))
-    expect output("{query} --buffer 4") == answer
-    expect Disk.lock.calls.size <= 8  // So no lock was left out.
+    mine: List<Text> = ["tmp-1-2-3", "tmp-1-2-3-x", "tmp-notes"]
+    for name in mine { write_file("db/{name}", "") }
+    write_file("db/tmp-2027-01-08-1", "precious")
+    before = files_in("db")
+
+    command = each("db drop points", "{query} --buffer 4")
+    _ = simulate(only: [:crash], () => run_command(command))
+    _ = output("db clean")
+    expect files_in("db").filter(name => name != "1.rows") == before[1..]
   })
 }
 
