@@ -130,3 +130,32 @@ test "whenever the folder is switched, a command keeps to one database" with sce
     expect contents(used) == contents(twin)
   })
 }
+
+// It's what `cp -al` does.
+fn link_copy(from: Str, to: Str) {
+  main_host().run_function(() => {
+    here = io.Folder.open_to_edit(".")
+    here.make_folders(to)
+    for entry in here.subfolder(from).walk(enter: _ => true) {
+      if entry.stat.kind is :folder {
+        here.make_folders("{to}/{entry.name}")
+      } else {
+        file_details.make_hard_link_in(here, "{from}/{entry.name}", "{to}/{entry.name}")
+      }
+    }
+  })
+}
+
+test "a copy made with hard links is a separate database" with scenarios {
+  scenarios.run(main.main, autostart: false, () => {
+    _ = output("db create harbors id:number fee:number")
+    _ = output("db load harbors -", "id,fee\n1,100\n")
+    link_copy("db", "copy")
+    _ = output("db load harbors -", "id,fee\n2,200\n")
+
+    if each(true, false) { _ = output("copy clean") }
+    _ = output("copy load harbors -", "id,fee\n3,300\n")
+    expect harbors_in("db") == "id,fee\n1,100\n2,200\n"
+    expect harbors_in("copy") == "id,fee\n1,100\n3,300\n"
+  })
+}
