@@ -2,7 +2,10 @@
 import file_details
 import io
 import sim
-import server/scenarios { main_host, run_command, start_command, write_file }
+import server/scenarios {
+  check_all_or_nothing, check_concurrent, main_host, read_file_bytes, run_command, start_command,
+  write_file,
+}
 import ./helpers { output }
 import ./main
 
@@ -157,5 +160,131 @@ test "a copy made with hard links is a separate database" with scenarios {
     _ = output("copy load harbors -", "id,fee\n3,300\n")
     expect harbors_in("db") == "id,fee\n1,100\n2,200\n"
     expect harbors_in("copy") == "id,fee\n1,100\n3,300\n"
+  })
+}
+
+const folders: List<Text> = ["a", "b", "c"]
+
+type Place = Int where 0 <= it <= 2
+type Steps = List<(Place, Command)> where it.size <= 6
+type Operation = Int where 1 <= it <= 120
+
+// The copies are made while the first command runs, or else after it, and so may share what it
+// hasn't finished.
+test "whatever is done in linked copies, each keeps to itself" (
+  first: Command,
+  operation: Operation,
+  steps: Steps,
+) with scenarios {
+  scenarios.run(main.main, autostart: false, () => {
+    fill("a", 100)
+    (_, copied) = sim.pause_at_file_operation(
+      operation,
+      1m,
+      () => run_command("a {first.arguments}"),
+      _ => link_copy("a", "b"),
+    )
+
+    if copied is none { link_copy("a", "b") }
+    link_copy("b", "c")
+
+    // Each has a twin that shares no file.
+    for folder in folders {
+      for (name, bytes) in contents(folder) {
+        if not main_host().edit_disk(disk => disk.is_folder("{folder}/{name}")) {
+          write_file("{folder}_twin/{name}", bytes)
+        }
+      }
+    }
+
+    for (place, command) in steps {
+      folder = folders[place]
+      others = folders.filter(other => other != folder)
+      before = others.map(other => contents(other))
+      outcome = run_command("{folder} {command.arguments}")
+      expect others.map(other => contents(other)) == before
+
+      expected = run_command("{folder}_twin {command.arguments}")
+      expect (outcome.exit_code, outcome.stderr) == (expected.exit_code, expected.stderr)
+      expect command is :clean or outcome.stdout == expected.stdout
+    }
+
+    for folder in folders {
+      read = Command.query.arguments
+      expect run_command("{folder} {read}") == run_command("{folder}_twin {read}")
+    }
+  })
+}
+
+test "a copy that's made and used during a load takes nothing from it" with scenarios {
+  scenarios.run(main.main, autostart: false, () => {
+    _ = output("db create harbors id:number fee:number")
+    load = start_command("db load harbors -")
+    rows = "id,fee\n{"1,100\n".repeat(10_000)}"
+    load.type_text(rows)
+    scenarios.wait(1s)
+    expect read_file_bytes("db/1.rows")?.size != 0  // It has written a block.
+
+    link_copy("db", "copy")
+    _ = output(each("copy clean", "copy load harbors -"), "id,fee\n2,200\n")
+    load.close_input()
+    expect load.wait_for_exit(1m) == 0
+    expect harbors_in("db") == rows
+  })
+}
+
+// Here `db` and `copy` share their files, and a killed load has left its rows at the end of one.
+fn with_linked_copy(scene: fn()) {
+  scenarios.run(main.main, autostart: false, () => {
+    fill("db", 100)
+    write_file("db/1.rows", concat([read_file_bytes("db/1.rows") else [], "from a killed load"]))
+    link_copy("db", "copy")
+    scene()
+  })
+}
+
+test "no command changes a linked copy" with scenarios {
+  with_linked_copy(() => {
+    before = contents("copy")
+    _ = run_command("db {each(Command.all).arguments}")
+    expect contents("copy") == before
+  })
+}
+
+const read_both: List<Text> = [
+  "db query 'select id from harbors skyline of id min, id max'",
+  "copy query 'select id from harbors skyline of id min, id max'",
+]
+
+test "linked copies can be used at the same time" with scenarios {
+  set_time_limit(120s)
+  (first, second) = (each(Command.add, :query), each(Command.add, :clean, :query))
+  with_linked_copy(() => {
+    write_file("other.csv", "id,fee\n8,800\n")
+    other = second.arguments.replace("more.csv", "other.csv")
+    check_concurrent("db {first.arguments}", "copy {other}", reads: read_both)
+  })
+}
+
+test "whatever fails, a load into a linked copy is whole or absent" with scenarios {
+  set_time_limit(120s)
+  with_linked_copy(() => check_all_or_nothing("copy {Command.add.arguments}", reads: read_both))
+}
+
+test "clean works in a linked copy on a full disk" with scenarios {
+  with_linked_copy(() => {
+    main_host().edit_disk((edit disk) => { disk.free_bytes = 0 })
+    expect output("copy clean") == "discarded 1 unfinished query\n"
+  })
+}
+
+fn inode_of(path: Path) -> Int? { main_host().run_function(() => io.stat(path)?.inode) }
+
+test "a load only copies a file that's still shared" with scenarios {
+  with_linked_copy(() => {
+    _ = output("copy {Command.add.arguments}")
+    before = (inode_of("db/1.rows"), inode_of("copy/1.rows"))
+    for folder in ["db", "copy"] { _ = output("{folder} {Command.add.arguments}") }
+    expect (inode_of("db/1.rows"), inode_of("copy/1.rows")) == before
   })
 }
