@@ -38,6 +38,8 @@
 - A new database needs a missing or empty folder, and a query needs to be able to write in it.
 - A command finishes in the database that it began in, even if the folder is moved or another takes its
   place. If the folder is deleted, it fails with exit code 3.
+- A copy made with hard links is a separate database. The first load into a table that's shared copies
+  its file, and so needs room for that. `clean` doesn't cut a file while it's shared.
 - The database's folder may be a symbolic link, but none of its files may be, nor `checkpoints`.
 - Changes wait for each other. A query waits for no change, and sees the tables as they were when it began.
 - Two runs of the same query text take turns. Different queries run side by side.

@@ -79,6 +79,7 @@ fn run(database: Path, command: Command) -> Exit {
     io.Folder.open_to_write,
     io.Folder.remove,
     io.Folder.save,
+    io.Folder.save_with,
     io.Folder.sync,
     io.File.resize,
     io.File.sync,
@@ -143,7 +144,7 @@ fn clean(database: io.Folder) {
     io.Folder.lock,
     io.Folder.sync,
     io.Folder.remove,
-    row_file.extend,
+    row_file.trim,
   ]
 
   _ = store.tables(database)  // Nothing is removed from a folder that isn't a database.

@@ -3,9 +3,11 @@
 // A file is a series of blocks, each a size, a checksum and some encoded rows. Every checksum
 // continues the one before it, so the last one vouches for the whole file. A file is only ever
 // added to, and whoever keeps it also keeps its Extent. Anything past that is left from unfinished
-// work.
+// work, unless the file has a hard link in another folder, whose own extent may be longer. So a
+// file that's shared is never opened for writing.
 import bytes { Anywhere, Bytes }
 import crc
+import file_details
 import io
 
 const header_bytes = 16
@@ -88,10 +90,28 @@ pub type Writer<T> {
 pub fn extend<T>(folder: io.Folder, name: Str, extent: Extent) -> Writer<T> {
   claim if succeeds { result.extent == extent and result.added.size == 0 }
 
+  if is_shared(folder, name) {
+    original = folder.open(name)
+    folder.save_with(name, fill: add => original.read_with(max_bytes: extent.bytes, f: add))
+  }
+
+  Writer<T> { file: open_and_cut(folder, name, extent), start: extent.bytes, extent }
+}
+
+// Frees what's past the extent, unless the file is shared. Unlike `extend`, it needs no space.
+pub fn trim(folder: io.Folder, name: Str, extent: Extent) {
+  if not is_shared(folder, name) { _ = open_and_cut(folder, name, extent) }
+}
+
+fn is_shared(folder: io.Folder, name: Str) -> Bool {
+  file_details.metadata_in(folder, name) is some(found) and found.links > 1
+}
+
+fn open_and_cut(folder: io.Folder, name: Str, extent: Extent) -> io.File {
   file = folder.open_to_write(name, durable: false)
   if file.size() < extent.bytes { fail Damaged { file_name: file.name } }
   file.resize(extent.bytes)
-  Writer<T> { file, start: extent.bytes, extent }
+  file
 }
 
 // Starts a file with no name, which is gone once it's dropped or the program ends.

@@ -135,13 +135,23 @@ fn start(folder: io.Folder, file_number: Int) -> Writer<Row> {
   row_file.extend<Row>(folder, file_name(file_number), Extent {})
 }
 
-// Cuts off what unfinished loads have left after a table's rows. A damaged file is left as it is,
-// since what's cut may be all that could be rescued, and what's added could never be read.
 fn reopen(folder: io.Folder, stored: Table) -> Writer<Row> {
+  verify(folder, stored)
+  row_file.extend<Row>(folder, file_name(stored.file_number), stored.extent)
+}
+
+// Cuts off what unfinished loads have left after a table's rows.
+fn trim(folder: io.Folder, stored: Table) {
+  verify(folder, stored)
+  row_file.trim(folder, file_name(stored.file_number), stored.extent)
+}
+
+// A damaged file has to be left as it is, since what's cut may be all that could be rescued, and
+// what's added could never be read.
+fn verify(folder: io.Folder, stored: Table) {
   name = file_name(stored.file_number)
   if not folder.exists(name) { fail Damaged { file_name: folder.name_of(name) } }
   row_file.open<Row>(folder, name, stored.extent).verify()
-  row_file.extend<Row>(folder, name, stored.extent)
 }
 
 // The rows that have been written, and the name of their file, would survive a power cut.
@@ -161,7 +171,7 @@ pub fn tidy(folder: io.Folder) {
 
   var damage = List<Damaged>()
   for each in catalog.tables {
-    _ = reopen(folder, each) catch Damaged(e) { damage.push(e) }
+    trim(folder, each) catch Damaged(e) { damage.push(e) }
   }
 
   if damage.first() is some(first) { fail first }
