@@ -220,3 +220,15 @@ test "a damaged table gives no answer" with scenarios {
       == CommandResult { exit_code: 3, stderr: "skyline: db/1.rows is damaged\n" }
   })
 }
+
+test "a table's file from another database is reported as damaged" with scenarios {
+  (columns, rows) =
+    each(("id:number fee:number distance:number name:text", harbors), ("id:number", "id\n1\n"))
+  with_harbors(() => {
+    _ = output("other create harbors {columns}")
+    _ = output("other load harbors -", rows)
+    write_file("db/1.rows", read_file_bytes("other/1.rows") else panic("it was just loaded"))
+    expect run_command(each("db query {cheap_and_near}", "db why {cheap_and_near} 'fee > 0'"))
+      == CommandResult { exit_code: 3, stderr: "skyline: db/1.rows is damaged\n" }
+  })
+}
