@@ -46,6 +46,46 @@ test "a sound file with other rows is noticed" {
   expect read_all(extent) fails Damaged { .. }
 }
 
+// Each list of rows is one load, and so one block.
+fn file_of(loads: [List<Text>]) -> (List<u8>, Extent) {
+  var extent = add_all(Extent {}, [])
+  for rows in loads { extent = add_all(extent, rows) }
+  (Fs.files["rows"], extent)
+}
+
+// The other file may begin with the same loads, and may be copied over this one only in part.
+test "only a file's own rows are passed on, whatever is copied over it, and whenever" (
+  shared_loads: List<List<Text>>,
+  own_loads: List<List<Text>>,
+  other_loads: List<List<Text>>,
+  copied_bytes: u8?,
+  rows_before_copy: u8,
+) {
+  (other, _) = file_of(shared_loads + other_loads)
+  (own, extent) = file_of(shared_loads + own_loads)
+  expected = (shared_loads + own_loads).flat_map(rows => rows)
+  mixed = if copied_bytes is some(size) {
+    start = other.first_items(size)
+    concat([start, own[min(start.size, own.size)..]])
+  } else {
+    other
+  }
+
+  moment = Int(rows_before_copy) % (expected.size + 1)
+  if moment == 0 { Fs.files["rows"] = mixed }
+  var count = 0
+  open<Text>(here(), "rows", extent).each(row => {
+    expect expected.get(count) == row
+    count += 1
+    if count == moment { Fs.files["rows"] = mixed }
+  }) catch Damaged(_) {
+    expect not mixed.starts_with(own)
+    return
+  }
+
+  expect count == expected.size
+}
+
 test "a file that was cut isn't added to" {
   extent = add_all(Extent {}, ["ab"])
   Fs.files["rows"].truncate(3)
