@@ -23,6 +23,7 @@
     I have to check.
 11. Queries without `with maybes` keep their answers and speed.
 12. A command on one database never changes or damages another.
+13. A table's file that's damaged, or belongs elsewhere, is never taken for good and never causes a crash.
 
 ## Other rules
 - A number has up to 17 significant digits, and is 0 or from 1e-50 to just under 1e51 in size. Any other

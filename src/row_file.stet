@@ -19,6 +19,7 @@ pub data Damaged { file_name: Text }
 
 pub type RowFile<T> {
   file: io.File,
+  has_name: Bool = true,  // Nothing can be copied over a file that has none.
   pub readonly extent: Extent,
   pub readonly added: ProofOnly<List<T>> = proof_only([]),  // What its Writer put at its end.
 }
@@ -29,24 +30,37 @@ pub fn open<T>(folder: io.Folder, name: Str, extent: Extent) -> RowFile<T> {
 
 pub fn RowFile.sync(self) { @file.sync() }
 
-// Careful: rows are passed on before the end has been checked, so trust none until this returns.
+// Only the extent's own rows are passed on, even if the file is overwritten while it's being read.
 pub fn RowFile.each<T: Bytes<Anywhere> + Owned, E>(self, visit: fn(take T) fails E) {
   var reader = @reader()
   while reader.next() is some(row) { visit(row) }
 }
 
 // Fails if the file is damaged. It decodes no rows, so it's much quicker than `each`.
-pub fn RowFile.verify(self) {
-  var reader = @reader()
-  while reader.done.bytes < @extent.bytes { reader.read_block() }
+pub fn RowFile.verify(self) { _ = @checksums() }
+
+// Returns each block's checksum. A block of some other file has a sound one too, so none can be
+// trusted until the last has been seen to be the extent's.
+fn RowFile.checksums(self) -> List<u64> {
+  var reader = Reader<T> { file: @file, extent: @extent }, found = List<u64>()
+  while reader.done.bytes < @extent.bytes {
+    reader.read_block()
+    found.push(reader.done.checksum)
+  }
+
   if reader.done.checksum != @extent.checksum { fail Damaged { file_name: @file.name } }
+  found
 }
 
-pub fn RowFile.reader(self) -> Reader<T> { Reader<T> { file: @file, extent: @extent } }
+pub fn RowFile.reader(self) -> Reader<T> {
+  expected = if @has_name { some(@checksums().reversed()) } else { none }
+  Reader<T> { file: @file, extent: @extent, expected }
+}
 
 pub type Reader<T> {
   file: read io.File,
   extent: Extent,
+  expected: List<u64>? = none,  // The checksums that are still to come, with the next one last.
   done: Extent = Extent {},
   block: List<u8> = [],
   at: Int = 0,
@@ -67,11 +81,12 @@ fn Reader.read_block(edit self) {
   damaged = Damaged { file_name: @file.name }
   header = @file.read_exact(@done.bytes, header_bytes) else fail damaged
   size = Size.of(header.load_le64(0)) else fail damaged
-  if size > @extent.bytes - @done.bytes - header_bytes { fail damaged }
+  if not (0 < size <= @extent.bytes - @done.bytes - header_bytes) { fail damaged }
 
   block = @file.read_exact(@done.bytes + header_bytes, size) else fail damaged
   checksum = crc.crc64(@done.checksum, block)
   if checksum != header.load_le64(8) { fail damaged }
+  if edit @expected is some(rest) and rest.pop() != checksum { fail damaged }
 
   (@block, @at) = (block, 0)
   @done.bytes += header_bytes + size
@@ -80,6 +95,7 @@ fn Reader.read_block(edit self) {
 
 pub type Writer<T> {
   file: io.File,
+  has_name: Bool = true,
   start: Size = 0,
   pub readonly extent: Extent,
   block: List<u8> = [],
@@ -120,7 +136,7 @@ pub fn scratch<T>(folder: io.Folder) -> Writer<T> {
   name = "tmp-{List.filled_by(4, _ => "{Random.below(1 << 32)}").join("-")}"
   file = folder.create_new(name, replacing: none, mode: 0o600)
   folder.remove(name, durable: false)
-  Writer<T> { file, extent: Extent {} }
+  Writer<T> { file, has_name: false, extent: Extent {} }
 }
 
 // It's what `scratch` leaves if it's killed while its file has a name.
@@ -149,7 +165,7 @@ pub fn Writer.finish(take self) -> RowFile<T> {
   }
 
   if not @block.is_empty() { @write_block() }
-  RowFile<T> { file: take @file, extent: @extent, added: @added }
+  RowFile<T> { file: take @file, has_name: @has_name, extent: @extent, added: @added }
 }
 
 // Gives back the space that this writer has used.
