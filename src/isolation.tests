@@ -109,7 +109,7 @@ test "whenever the folder is switched, a command keeps to one database" with sce
     for folder in ["new", "new_twin"] { fill(folder, 2000) }
     (old_before, new_before) = (contents("old_twin"), contents("new_twin"))
 
-    last = if command is :query | :pause | :why { 180 } else { 70 }
+    last = if command is :query | :pause | :why { 240 } else { 70 }
     operation = each(1..=last)
     (outcome, switched) = sim.pause_at_file_operation(
       operation,

@@ -59,7 +59,7 @@ pub fn RowFile.reader(self) -> Reader<T> {
 
 pub type Reader<T> {
   file: read io.File,
-  extent: Extent,
+  pub readonly extent: Extent,
   expected: List<u64>? = none,  // The checksums that are still to come, with the next one last.
   done: Extent = Extent {},
   block: List<u8> = [],

@@ -4,13 +4,14 @@
 // something that is, so a choice that was let in and left out always has a winner in the answer.
 import printf
 import ./candidates
-import ./choice { Choice, is_unbeaten, knocks_out }
+import ./choice { Choice, Standing, is_unbeaten, knocks_out }
 import ./engine
 import ./plan { Measure, Plan, fit_of }
 import ./query
 import ./row_file { Reader, RowFile }
 import ./schema { Refused }
 import ./search { Search }
+import ./sorter
 import ./suitability { is_let_in, meets_all }
 
 type Finding = open | in_answer | beaten(Choice)
@@ -62,24 +63,18 @@ pub proof fn a_beaten_row_has_a_winner_in_the_answer(row: Choice, rows: [Choice]
 
 // Prints a line for each choice that meets the conditions in `about`.
 pub fn explain<E>(search: Search, about: Str, print: fn(Str) fails E) {
-  claim before explain_batch(used, _, _, _) { used == search.plan }
-  claim before explain_batch(_, _, file, _) {
-    any engine.answer returned rows { rows.extent == file.extent }
+  claim before explain_each(used, _, _, _, _) { used.plan == search.plan }
+  claim before explain_each(_, _, listed, rivals, _) {
+    any engine.answer returned rows {
+      rows.extent == listed.extent and any first_of_each_tie(_, given) returned firsts {
+        given.extent == rows.extent and firsts.extent == rivals.extent
+      }
+    }
   }
 
   asked = matching_choices(search, about)
   answer = engine.answer(search)
-
-  var batch = List<Choice>()
-  asked.each(row => {
-    if batch.size == search.settings.buffer {
-      explain_batch(search.plan, batch.take(), answer, print)
-    }
-
-    batch.push(row)
-  })
-
-  explain_batch(search.plan, batch, answer, print)
+  explain_each(search, asked, answer, first_of_each_tie(search, answer), print)
 }
 
 fn matching_choices(search: Search, about: Str) -> RowFile<Choice> {
@@ -106,27 +101,101 @@ fn matching_choices(search: Search, about: Str) -> RowFile<Choice> {
   found
 }
 
-fn explain_batch<E>(plan: Plan, rows: [Choice], answer: RowFile<Choice>, print: fn(Str) fails E) {
+// Rows that tie beat the same choices, so only the first of them is ever named as a winner.
+fn first_of_each_tie(search: Search, answer: RowFile<Choice>) -> RowFile<Choice> {
   // The answer is the only file that's read here.
-  claim before Inquiry.consider(_, unbeaten) {
-    last Reader<Choice>.next returned some(row) and row == unbeaten
+  claim before sorter.Sorter<Choice>.add(_, added) {
+    last Reader<Choice>.next returned some(row) and row == added
   }
 
+  // Choices sort by their standing, and then in table order.
+  var sorting = sorter.new<Choice>(search.database, search.settings.buffer)
+  answer.each(row => sorting.add(row))
+
+  var firsts = row_file.scratch<Choice>(search.database), previous: Standing? = none
+  sorting.drain(row => {
+    if previous is some(standing) and standing.is_of(row) { return }
+    firsts.add(row)
+    previous = row.standing()
+  })
+
+  engine.in_table_order(search, firsts.finish())
+}
+
+// Inquiries that are waiting to be printed. Those that need a winner share one search if they tie.
+data Batch { inquiries: List<Inquiry> = [], open: Map<Standing, List<Int>> = Map() }
+
+// All three files are in table order.
+fn explain_each<E>(
+  search: Search,
+  asked: RowFile<Choice>,
+  answer: RowFile<Choice>,
+  rivals: RowFile<Choice>,
+  print: fn(Str) fails E,
+) {
+  claim before explain_batch(used, _, file, _) {
+    used == search.plan and file.extent == rivals.extent
+  }
+
+  claim before Inquiry.consider(_, unbeaten) {
+    was_read(unbeaten, answer) or was_read(unbeaten, rivals)
+  }
+
+  plan = search.plan
+  var rows = asked.reader(), listed = answer.reader(), batch = Batch {}
+  var next = listed.next()
+  while rows.next() is some(row) {
+    invariant every each in batch.inquiries { is_marked(each.row, plan) }
+    invariant if next is some(unbeaten) { was_read(unbeaten, answer) }
+
+    if batch.inquiries.size == search.settings.buffer {
+      explain_batch(plan, replace(edit batch, Batch {}), rivals, print)
+    }
+
+    // The row was found by other conditions than the query's, so a maybe isn't marked yet.
+    fit = fit_of(row, plan.conditions, plan.with_maybes)
+    var inquiry = Inquiry { row: Choice { ..row, is_maybe: fit is :maybe } }
+
+    while next is some(unbeaten) and unbeaten.origin < row.origin { next = listed.next() }
+    if next is some(unbeaten) and unbeaten.origin == row.origin {
+      _ = inquiry.consider(unbeaten)
+    } else if fit is not :ruled_out {
+      batch.open.get_or_insert(inquiry.row.standing(), []).push(batch.inquiries.size)
+    }
+
+    batch.inquiries.push(inquiry)
+  }
+
+  explain_batch(plan, batch, rivals, print)
+}
+
+spec fn was_read(row: Choice, file: RowFile<Choice>) -> Bool {
+  any Reader<Choice>.next(reader) returned some(found) {
+    reader.extent == file.extent and found == row
+  }
+}
+
+fn explain_batch<E>(
+  plan: Plan,
+  take batch: Batch,
+  rivals: RowFile<Choice>,
+  print: fn(Str) fails E,
+) {
+  proved require every each in batch.inquiries { is_marked(each.row, plan) }
+
+  claim before Inquiry.consider(_, unbeaten) { was_read(unbeaten, rivals) }
   claim before verdict(_, inquiry) { is_marked(inquiry.row, plan) }
 
-  // The rows were found by other conditions than the query's, so no maybe is marked yet.
-  var inquiries = List<Inquiry>(), open = List<Int>()
-  for i, row in rows {
-    invariant every each in inquiries { is_marked(each.row, plan) }
-
-    fit = fit_of(row, plan.conditions, plan.with_maybes)
-    inquiries.push(Inquiry { row: Choice { ..row, is_maybe: fit is :maybe } })
-    if fit is not :ruled_out { open.push(i) }
+  var open = batch.open.entry_list(), reader = rivals.reader()
+  while not open.is_empty() and reader.next() is some(unbeaten) {
+    open.retain(ties => {
+      if not ties.key.loses_to(unbeaten) { return true }
+      for i in ties.value { _ = batch.inquiries[i].consider(unbeaten) }
+      false
+    })
   }
 
-  answer.each(unbeaten => open.retain(i => not inquiries[i].consider(unbeaten)))
-
-  for inquiry in inquiries {
+  for inquiry in batch.inquiries {
     print(printf.replace_control_chars("{describe(plan, inquiry.row)}: {verdict(plan, inquiry)}"))
   }
 }
