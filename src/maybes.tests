@@ -156,3 +156,76 @@ test "why never says that a maybe beat a choice that meets the conditions" with 
         """
   })
 }
+
+fn with_moorings(scene: fn()) {
+  scenarios.run(main.main, autostart: false, () => {
+    _ = output("db create moorings id:number kind:text depth:number shelter:number fee:number")
+    _ = output(
+      "db load moorings -",
+      """
+        id,kind,depth,shelter,fee
+        1,jetty,1.5,3,0
+        2,rock,,5,0
+        3,buoy,4,2,0
+        4,anchor,3,2,0.0
+        5,jetty,3,4,100
+        6,,2.5,4,100
+        7,buoy,3,3,200
+        8,rock,,5,0
+        9,buoy,2,2,50
+        """,
+    )
+    scene()
+  })
+}
+
+test "a condition that's split over lines is shown on one" with scenarios {
+  text = "select id, kind from moorings\n where depth\n       >= 2\n skyline of fee min, shelter max with maybes"
+  with_moorings(() => {
+    expect output("db why '{text}' 'id >= 1'") == """
+      1, jetty [moorings 1]: ruled out by depth >= 2
+      2, rock [moorings 2]: unbeaten, but check depth >= 2
+      3, buoy [moorings 3]: unbeaten
+      4, anchor [moorings 4]: unbeaten
+      5, jetty [moorings 5]: unbeaten
+      6,  [moorings 6]: unbeaten
+      7, buoy [moorings 7]: beaten by 5, jetty [moorings 5] on fee 100 vs 200, shelter 4 vs 3
+      8, rock [moorings 8]: unbeaten, but check depth >= 2
+      9, buoy [moorings 9]: beaten by 3, buoy [moorings 3] on fee 0 vs 50
+
+      """
+    expect output("db query '{text}'")
+      == "id,kind,check\n2,rock,depth >= 2\n3,buoy,\n4,anchor,\n5,jetty,\n6,,\n8,rock,depth >= 2\n"
+  })
+}
+
+test "a condition keeps its plain spaces, and all that's in its quotes" with scenarios {
+  with_moorings(() => {
+    quoted = "select id from moorings where depth\t>= \r\n 2 and kind  !=  'a\tb' and fee<=150 skyline of depth min, shelter max with maybes"
+    expect output("db query \"{quoted}\"")
+      == "id,check\n2,depth >= 2\n5,\n6,kind  !=  'a\tb'\n8,depth >= 2\n9,\n"
+
+    spaced =
+      "select id from moorings where depth\t>=\t2.5 and fee  <  50 and shelter>2 skyline of fee min"
+    expect output("db why '{spaced}' 'id = 9'")
+      == "9 [moorings 9]: ruled out by depth >= 2.5 and fee  <  50 and shelter>2\n"
+  })
+}
+
+test "ties and their winners are explained across batches" with scenarios {
+  with_moorings(() => {
+    text = "select id from moorings where id != 1 skyline of fee min"
+    expect output("db why '{text}' 'id >= 1' --buffer 2") == """
+      1 [moorings 1]: ruled out by id != 1
+      2 [moorings 2]: unbeaten
+      3 [moorings 3]: unbeaten
+      4 [moorings 4]: unbeaten
+      5 [moorings 5]: beaten by 2 [moorings 2] on fee 0 vs 100
+      6 [moorings 6]: beaten by 2 [moorings 2] on fee 0 vs 100
+      7 [moorings 7]: beaten by 2 [moorings 2] on fee 0 vs 200
+      8 [moorings 8]: unbeaten
+      9 [moorings 9]: beaten by 2 [moorings 2] on fee 0 vs 50
+
+      """
+  })
+}
