@@ -1,4 +1,5 @@
 // Queries that end in `with maybes`, run through the real main on a simulated machine.
+import printf
 import server/scenarios { run_command }
 import ./helpers { output, refusal }
 import ./main
@@ -225,6 +226,56 @@ test "ties and their winners are explained across batches" with scenarios {
       7 [moorings 7]: beaten by 2 [moorings 2] on fee 0 vs 200
       8 [moorings 8]: unbeaten
       9 [moorings 9]: beaten by 2 [moorings 2] on fee 0 vs 50
+
+      """
+  })
+}
+
+table Blank | text: Str {
+  space     | " "
+  tab       | "\t"
+  line_feed | "\n"
+  carriage  | "\r"
+  form_feed | "\u{c}"
+}
+
+type Gap = List<Blank> where it.size <= 3
+
+fn written(gap: [Blank]) -> Text { gap.map(blank => blank.text).join("") }
+
+fn shown(gap: [Blank]) -> Text {
+  if gap.all(blank => blank is :space) { written(gap) } else { " " }
+}
+
+// A gap goes in every place that can have one, and the last two are inside the quotes.
+test "however a condition is laid out, check and why show it alike" (
+  gaps: [Gap; 7],
+  is_text_first: Bool,
+) with scenarios {
+  quoted = "'{written(gaps[5])}it''s{written(gaps[6])}'"
+  (text, expected) = if is_text_first {
+    (
+      "{quoted}{written(gaps[0])}={written(gaps[1])}moorings.{written(gaps[2])}kind",
+      "{quoted}{shown(gaps[0])}={shown(gaps[1])}moorings.{shown(gaps[2])}kind",
+    )
+  } else {
+    (
+      "moorings.{written(gaps[0])}kind{written(gaps[1])}={written(gaps[2])}{quoted}",
+      "moorings.{shown(gaps[0])}kind{shown(gaps[1])}={shown(gaps[2])}{quoted}",
+    )
+  }
+
+  conditions = "{written(gaps[3])}{text}{written(gaps[4])}"
+  query = "\"select id from moorings where {conditions} skyline of fee min with maybes\""
+  with_moorings(() => {
+    cell = if expected.has('\n') or expected.has('\r') { "\"{expected}\"" } else { expected }
+    expect output("db query {query}") == "id,check\n6,{cell}\n"
+
+    // What's in the quotes can't add a line to what why prints, any more than a cell can.
+    on_one_line = printf.replace_control_chars(expected)
+    expect output("db why {query} 'id >= 5 and id <= 6'") == """
+      5 [moorings 5]: ruled out by {on_one_line}
+      6 [moorings 6]: unbeaten, but check {on_one_line}
 
       """
   })
