@@ -64,3 +64,5 @@
 - A written `''` is known text. So `name = ''` makes a maybe of a blank name, and rules out any other.
 - `with maybes` adds `check` even if there's no `where`, or a selected column has that name. It can't be
   used in the query, and `-v` counts maybes as suitable.
+- `check` and `why` show a condition as it's written, but a run of white space outside quotes is one space,
+  unless it's only spaces. `why` shows a control character in quotes as U+FFFD, as it does one in a cell.

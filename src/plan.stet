@@ -27,7 +27,7 @@ pub fn Side.keeper(self) -> TableSide {
 pub data Field { side: Side, position: Int, kind: Kind, label: Text }
 pub data Measure { field: Field, goal: Goal }
 
-pub data Condition { first: Term, comparison: Comparison, second: Term, written: Text }
+pub data Condition { first: Term, comparison: Comparison, second: Term, shown: Text }
   where first.kind() == second.kind()
 
 // A number is unknown if it's the name of a formula such as `1 / 0`.
@@ -232,7 +232,7 @@ pub fn Plan.bind_conditions(self, conditions: [query.Condition]) -> List<Conditi
 fn bind_condition(scope: Scope, condition: query.Condition) -> Condition {
   (first, second) = (bind_term(scope, condition.first), bind_term(scope, condition.second))
   if first.kind() != second.kind() { fail mixed_kinds(condition.written) }
-  Condition { first, comparison: condition.comparison, second, written: condition.written }
+  Condition { first, comparison: condition.comparison, second, shown: condition.shown() }
 }
 
 fn bind_term(scope: Scope, operand: query.Operand) -> Term {
@@ -361,12 +361,12 @@ pub inline fn fit_of(row: Choice, conditions: [Condition], with_maybes: Bool) ->
   fit
 }
 
-// The conditions that the row fails, as they're written.
+// The conditions that the row fails, as `check` and `why` show them.
 pub fn Plan.failed_conditions(self, row: Choice) -> List<Text> {
   claim result.is_empty() == meets_all(row, @conditions)
-  claim result == @conditions.filter(each => not meets(row, each)).map(each => each.written)
+  claim result == @conditions.filter(each => not meets(row, each)).map(each => each.shown)
 
-  @conditions.filter(each => not each.holds(row)).map(each => each.written)
+  @conditions.filter(each => not each.holds(row)).map(each => each.shown)
 }
 
 pub fn Term.known_ordinal(self, row: Choice) -> Ordinal? {

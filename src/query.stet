@@ -51,6 +51,24 @@ pub fn Name.text(self) -> Text {
 // It's this word, with no table before it.
 pub fn Name.is_just(self, word: Str) -> Bool { @table_name is none and @column == word }
 
+// It's as written, but a run of white space outside quotes is one space, unless it's only spaces.
+pub fn Condition.shown(self) -> Text {
+  var shown = "", gap = "", is_quoted = false
+  for c in @written.chars {
+    if c.is_space() and not is_quoted {
+      gap.push_char(c)
+      continue
+    }
+
+    shown.add(if gap.bytes.all(byte => byte == ' ') { gap } else { " " })
+    gap.clear()
+    shown.push_char(c)
+    if c == '\'' { is_quoted = not is_quoted }
+  }
+
+  shown
+}
+
 pub fn parse(text: Str) -> Query {
   parse_whole(text, (edit scanner) => read_query(edit scanner))
 }
