@@ -1,11 +1,5 @@
 # Notes
 
-## Open questions
-- Should a maybe knock out a choice that meets every condition? The ticket for `with maybes` compares maybes
-  "on the same measures as the rest", which could mean that, and none of its cases has such a pair. Rule 3
-  and SPEC.md forbid it, so it doesn't: both are listed. Otherwise a rock that turns out to be too shallow
-  would have hidden the best jetty that's known to be deep enough.
-
 ## Rules that must always hold
 1. I get exactly the choices that nothing beats, whatever the strategy and the size of the window.
    With `with maybes`, I get those same choices, and each maybe that no choice that was let in beats.
