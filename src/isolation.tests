@@ -76,6 +76,52 @@ test "a load finishes in its own database when another takes the folder's place"
   })
 }
 
+// Here the folder stays, and the backup may even be of the very same tables.
+test "a load fails if another database's files are put in its folder" with scenarios {
+  scenarios.run(main.main, autostart: false, () => {
+    for folder in ["db", "backup"] { _ = output("{folder} create harbors id:number fee:number") }
+    if each(true, false) { _ = output("backup create moorings harbor:number") }
+    (restored, is_kept) = (contents("backup"), each(true, false))
+
+    load = start_command("db load harbors - {each("", "--replace")}")
+    load.type_text("id,fee\n2,200\n")
+    scenarios.wait(1s)
+    main_host().run_function(() => {
+      io.make_folders("old")
+      for name in io.list_names("db") {
+        if is_kept { io.rename("db/{name}", "old/{name}") } else { io.remove("db/{name}") }
+      }
+
+      for name in io.list_names("backup") { file_details.copy_new("backup/{name}", "db/{name}") }
+    })
+
+    load.close_input()
+    expect load.wait_for_exit(1m) == 3
+    expect contents("db") == restored
+  })
+}
+
+test "a change fails if its database is deleted while it waits for its turn" with scenarios {
+  scenarios.run(main.main, autostart: false, () => {
+    for folder in ["db", "new"] { _ = output("{folder} create harbors id:number fee:number") }
+    before = contents("new")
+
+    load = start_command("db load harbors -")
+    load.type_text("id,fee\n2,200\n")
+    scenarios.wait(1s)
+    waiting = start_command(each("db drop harbors", "db create piers id:number", "db clean"))
+    scenarios.wait(1s)
+    main_host().run_function(() => {
+      io.remove_tree("db")
+      io.rename("new", "db")
+    })
+
+    load.close_input()
+    expect (load.wait_for_exit(1m), waiting.wait_for_exit(1m)) == (some(3), some(3))
+    expect contents("db") == before
+  })
+}
+
 const small_window = "'select * from harbors skyline of id min, id max' --window 1 --buffer 2"
 
 table Command | arguments: Text {
