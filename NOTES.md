@@ -32,7 +32,8 @@
 - A change that ends with exit code 3 may still have been made, so look at `tables` before repeating a load.
 - A new database needs a missing or empty folder, and a query needs to be able to write in it.
 - A command finishes in the database that it began in, even if the folder is moved or another takes its
-  place. If the folder is deleted, it fails with exit code 3.
+  place. A change fails with exit code 3 if the folder is deleted, or if it finds that its catalog was
+  replaced. Files that are copied over a database's own during a change can still be damaged.
 - A copy made with hard links is a separate database. The first load into a table that's shared copies
   its file, and so needs room for that. `clean` doesn't cut a file while it's shared.
 - The database's folder may be a symbolic link, but none of its files may be, nor `checkpoints`.

@@ -164,7 +164,7 @@ spec fn are_rows_durable(folder: io.Folder) -> Bool {
 
 // Frees the space that interrupted changes have left. A damaged table is reported at the end.
 pub fn tidy(folder: io.Folder) {
-  _lock = folder.lock()
+  _lock = take_turn(folder)
   catalog = read_catalog(folder)
   remove_unused_files(folder, catalog)
   remove_temps(folder)
@@ -185,10 +185,19 @@ fn remove_temps(folder: io.Folder) {
   }
 }
 
+// Fails if the database is deleted in the meantime.
+fn take_turn(folder: io.Folder) -> io.Lock {
+  was_database = folder.exists("catalog")
+  lock = folder.lock()
+  if was_database and not folder.exists("catalog") { fail folder.error("catalog", :missing) }
+  lock
+}
+
 // Every change to the tables goes through here.
 fn change<E>(folder: io.Folder, may_be_new: Bool, apply: fn(edit Catalog) fails E) {
-  _lock = folder.lock()
-  is_new = may_be_new and not folder.exists("catalog")
+  _lock = take_turn(folder)
+  seen = folder.stat("catalog")
+  is_new = may_be_new and seen is none
   if is_new and not is_unused(folder) {
     fail Refused { message: "a new database needs an empty folder" }
   }
@@ -198,6 +207,9 @@ fn change<E>(folder: io.Folder, may_be_new: Bool, apply: fn(edit Catalog) fails 
 
   apply(edit catalog)
   folder.sync()  // A new file's name has to be durable before the catalog refers to it.
+
+  // Whoever moves another database's files in here takes no lock.
+  if folder.stat("catalog") != seen { fail folder.error("catalog", :changed) }
   record_file.save(folder, "catalog", catalog)
   remove_unused_files(folder, catalog)
 }
