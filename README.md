@@ -50,6 +50,9 @@ Each follows the database's folder, as in `skyline DIR tables`.
 The exit code is 1 for a refused query or input, 2 for a bad command line, 3 for a file that's
 damaged or can't be read or written, and 4 for a paused query.
 
+To switch to other data, move a folder into the database's place or repoint a link to it. Commands that
+are running finish in the old one. A copy that's made with hard links, as by `cp -al`, is a separate database.
+
 ## Queries
 ```text
 select * | COLUMN, ...
@@ -209,27 +212,32 @@ conditions and later formulas use its value directly.
 - A query takes its tables from one version of the database. It only resumes from a checkpoint whose
   tables have the same columns, files, sizes and checksums as those.
 - A new table or a load only takes effect once its rows have been synced to disk.
+- A command opens a folder for changes at most once. Apart from making that folder beforehand, it changes
+  no file by its path, which may have come to name another database.
 
 Only tested: that a change happens whole or not at all, that a query resumes rightly and from its own
-checkpoint, and that damage is noticed. Stored data is checked against its checksums as it's read, and a
-table is checked before its file is added to or cut.
+checkpoint, that a file which another folder shares is left alone, and that damage is noticed. A stored
+file is checked whole against its checksums before any of its rows is used, and again as it's read. A
+table is also checked before its file is added to or cut.
 
 **Why.** Proved:
-- A winner that `why` picks was read from the answer, and beats the choice on the measures that `why`
-  found for it.
+- A winner that `why` picks beats the choice on the measures that `why` found for it. It was read from the
+  answer, or from a shorter list that's sorted out of the answer's rows.
 - It says plain "unbeaten" only of a choice that meets the conditions and is in the answer.
 - A right answer has either the choice or a winner, for any choice that's let in. That `why` found one
   of them is checked on every run.
 
-Only tested: that it finds all the choices that you asked about, with the right measures, and every other
-verdict as it's printed: "ruled out by", "unbeaten, but check", and "beaten by" with its margins.
+Only tested: that the shorter list is just the first row of each tie, that `why` finds all the choices that
+you asked about, with the right measures, and every other verdict as it's printed: "ruled out by",
+"unbeaten, but check", and "beaten by" with its margins. So is how a condition's white space is shown.
 
 If one of the program's checks on itself fails, that's a bug, and it stops with exit code 101.
 
 **The tests** compare whole queries, under every strategy, and `why` with a plain model. They generate
 the tables, join keys, formulas, measures and conditions, with and without maybes. Arithmetic is compared
 with exact big integers, and large answers with Python's. Storage is tried under simulated kills, power
-losses, failing disks, damaged files and concurrent commands.
+losses, failing disks, damaged files, switched folders, linked copies and concurrent commands. On many
+ties, `why` is timed against its query.
 
 ## The code
 `query` parses and `plan` looks up names. `candidates` puts each table through a `screen`, which
