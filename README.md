@@ -80,10 +80,6 @@ These options of `query` and `why` never change the answer.
 A query that was paused, killed or cut off by a power loss resumes from its last finished pass when
 you run the same text again, unless its tables have changed. One that had begun to print starts again.
 
-Joining 500,000 harbors to 3,000,000 moorings on four measures took 6 s and 42 MB. Time grows with
-the rows times the size of the answer, so it's slow when little is beaten: 200,000 rows whose four
-measures all pulled against each other took 20 s, and a million didn't finish in 200 s.
-
 ## Choices that are worth a closer look
 End a query with `with maybes` to see what a blank would hide. Nobody knows Rödlöga's fee.
 
@@ -155,6 +151,20 @@ beyond ±90 or a longitude beyond ±180.
 
 Nothing is pruned before the join if a measure or a condition uses a formula that reads both tables,
 as `cost` does. On 500,000 harbors and 3,000,000 moorings, the query above took 8 s and 62 MB.
+
+## Limits
+- **A large answer is slow.** Joining 500,000 harbors to 3,000,000 moorings on four measures took 6 s and
+  42 MB. But time grows with the rows times the size of the answer. With four measures that all pulled
+  against each other, 200,000 rows took 20 s, and a million didn't finish in 200 s. With two, 200,000
+  rows that were all unbeaten took 118 s.
+- **`--strategy passes` is slow on many ties.** It takes about 50 s on 100,000, against about 1 s by default.
+- **`distance` may round a halfway point either way,** so two harbors that are equally far away may not tie.
+- **Text is compared by its bytes.** So `Möja` with a combining ¨ doesn't join the usual `Möja`, though
+  they look the same.
+- **A CSV file that's cut short inside its last cell loads without a word.** It looks just like a file with
+  no final newline, so a fee of 450 can become 4.
+- **Two loads into one database that are fed by one `tee` can wait for each other for ever,** since changes
+  to a database take turns. Save the rows to a file, and load that twice.
 
 ## What's proved, and what's tested
 The proofs cover the decisions that are made in memory, and the order of the steps. Every rule below
