@@ -6,12 +6,13 @@ import printf
 import ./candidates
 import ./choice { Choice, Standing, is_unbeaten, knocks_out }
 import ./engine
+import ./finder { was_read }
 import ./plan { Measure, Plan, fit_of }
 import ./query
-import ./row_file { Reader, RowFile }
+import ./rivals { first_of_each_tie }
+import ./row_file { RowFile }
 import ./schema { Refused }
 import ./search { Search }
-import ./sorter
 import ./suitability { is_let_in, meets_all }
 
 type Finding = open | in_answer | beaten(Choice)
@@ -101,27 +102,6 @@ fn matching_choices(search: Search, about: Str) -> RowFile<Choice> {
   found
 }
 
-// Rows that tie beat the same choices, so only the first of them is ever named as a winner.
-fn first_of_each_tie(search: Search, answer: RowFile<Choice>) -> RowFile<Choice> {
-  // The answer is the only file that's read here.
-  claim before sorter.Sorter<Choice>.add(_, added) {
-    last Reader<Choice>.next returned some(row) and row == added
-  }
-
-  // Choices sort by their standing, and then in table order.
-  var sorting = sorter.new<Choice>(search.database, search.settings.buffer)
-  answer.each(row => sorting.add(row))
-
-  var firsts = row_file.scratch<Choice>(search.database), previous: Standing? = none
-  sorting.drain(row => {
-    if previous is some(standing) and standing.is_of(row) { return }
-    firsts.add(row)
-    previous = row.standing()
-  })
-
-  engine.in_table_order(search, firsts.finish())
-}
-
 // Inquiries that are waiting to be printed. Those that need a winner share one search if they tie.
 data Batch { inquiries: List<Inquiry> = [], open: Map<Standing, List<Int>> = Map() }
 
@@ -167,12 +147,6 @@ fn explain_each<E>(
   }
 
   explain_batch(plan, batch, rivals, print)
-}
-
-spec fn was_read(row: Choice, file: RowFile<Choice>) -> Bool {
-  any Reader<Choice>.next(reader) returned some(found) {
-    reader.extent == file.extent and found == row
-  }
 }
 
 fn explain_batch<E>(
