@@ -49,7 +49,14 @@ pub inline fn Standing.beats(self, row: Choice) -> Bool {
   beats(@costs, row.costs) and (row.is_maybe or not @is_maybe)
 }
 
+// Only its standing decides what a choice beats, so this can stand for any choice that has it.
+pub spec fn Standing.as_choice(self) -> Choice {
+  Choice { costs: @costs, is_maybe: @is_maybe, origin: (0, 0), cells: ([], []) }
+}
+
 pub inline fn Standing.loses_to(self, row: Choice) -> Bool {
+  claim result == knocks_out(row, @as_choice())
+
   beats(row.costs, @costs) and (@is_maybe or not row.is_maybe)
 }
 

@@ -4,63 +4,21 @@
 // something that is, so a choice that was let in and left out always has a winner in the answer.
 import printf
 import ./candidates
-import ./choice { Choice, Standing, is_unbeaten, knocks_out }
+import ./choice { Choice, Standing, knocks_out }
 import ./engine
-import ./finder { was_read }
+import ./finder { Finder, was_read }
 import ./plan { Measure, Plan, fit_of }
 import ./query
-import ./rivals { first_of_each_tie }
-import ./row_file { RowFile }
+import ./rivals { first_of_each_tie, winners_over }
+import ./row_file { Reader, RowFile }
 import ./schema { Refused }
 import ./search { Search }
 import ./suitability { is_let_in, meets_all }
 
-type Finding = open | in_answer | beaten(Choice)
+// A choice that was asked about, and what the query did with it.
+data Inquiry { row: Choice, outcome: Outcome }
 
-// What the rows of the answer have shown about one choice. A choice is known by its origin.
-type Inquiry {
-  row: Choice,
-  finding: Finding = :open,
-  shown: ProofOnly<List<Choice>> = proof_only([]),
-}
-  claim match @finding {
-    :beaten(winner) => @shown.has(winner) and knocks_out(winner, @row)
-    :in_answer => any other in @shown { other.origin == @row.origin }
-    :open => is_unbeaten(@row, @shown) and every other in @shown { other.origin != @row.origin }
-  }
-
-// Returns true if this row of the answer settles it.
-fn Inquiry.consider(edit self, unbeaten: Choice) -> Bool {
-  claim @row == old @row and @shown == old @shown + [unbeaten]
-  claim result == (unbeaten.origin == @row.origin or knocks_out(unbeaten, @row))
-  claim if result { @finding is not :open } else { @finding == old @finding }
-
-  @shown = proof_only(@shown + [unbeaten])
-  if unbeaten.beats(@row) {
-    @finding = :beaten(unbeaten)
-  } else if unbeaten.origin == @row.origin {
-    @finding = :in_answer
-  } else {
-    return false
-  }
-
-  true
-}
-
-// So the inquiry into a choice that's let in doesn't stay open, if the answer is right.
-pub proof fn a_beaten_row_has_a_winner_in_the_answer(row: Choice, rows: [Choice]) {
-  claim is_unbeaten(row, rows)
-    or any winner in rows { is_unbeaten(winner, rows) and knocks_out(winner, row) }
-
-  decreases rows.count(other => knocks_out(other, row))
-
-  if rows.first_where(other => knocks_out(other, row)) is some(better) {
-    // Fewer rows beat the better one, so this comes to an end.
-    prove rows.count(other => knocks_out(other, better))
-      < rows.count(other => knocks_out(other, row))
-    a_beaten_row_has_a_winner_in_the_answer(better, rows)
-  }
-}
+type Outcome = ruled_out | in_answer | beaten
 
 // Prints a line for each choice that meets the conditions in `about`.
 pub fn explain<E>(search: Search, about: Str, print: fn(Str) fails E) {
@@ -102,10 +60,7 @@ fn matching_choices(search: Search, about: Str) -> RowFile<Choice> {
   found
 }
 
-// Inquiries that are waiting to be printed. Those that need a winner share one search if they tie.
-data Batch { inquiries: List<Inquiry> = [], open: Map<Standing, List<Int>> = Map() }
-
-// All three files are in table order.
+// All three files are in table order. Each batch of choices takes one search of the rivals.
 fn explain_each<E>(
   search: Search,
   asked: RowFile<Choice>,
@@ -113,90 +68,102 @@ fn explain_each<E>(
   rivals: RowFile<Choice>,
   print: fn(Str) fails E,
 ) {
-  claim before explain_batch(used, _, file, _) {
-    used == search.plan and file.extent == rivals.extent
+  claim before explain_batch(used, batch, file, _) {
+    used == search.plan
+      and file.extent == rivals.extent
+      and every each in batch { is_borne_out(each, answer) }
   }
 
-  claim before Inquiry.consider(_, unbeaten) {
-    was_read(unbeaten, answer) or was_read(unbeaten, rivals)
-  }
-
-  plan = search.plan
-  var rows = asked.reader(), listed = answer.reader(), batch = Batch {}
-  var next = listed.next()
+  var rows = asked.reader(), listed = Finder.new(answer), batch = List<Inquiry>()
   while rows.next() is some(row) {
-    invariant every each in batch.inquiries { is_marked(each.row, plan) }
-    invariant if next is some(unbeaten) { was_read(unbeaten, answer) }
+    invariant listed.is_in(answer)
+    invariant every each in batch { is_judged(each, search.plan) and is_borne_out(each, answer) }
 
-    if batch.inquiries.size == search.settings.buffer {
-      explain_batch(plan, replace(edit batch, Batch {}), rivals, print)
+    if batch.size == search.settings.buffer {
+      explain_batch(search.plan, batch.take(), rivals, print)
     }
 
-    // The row was found by other conditions than the query's, so a maybe isn't marked yet.
-    fit = fit_of(row, plan.conditions, plan.with_maybes)
-    var inquiry = Inquiry { row: Choice { ..row, is_maybe: fit is :maybe } }
+    is_listed = listed.find(row.origin) is not none
+    batch.push(Inquiry.new(search.plan, row, is_listed))
+  }
 
-    while next is some(unbeaten) and unbeaten.origin < row.origin { next = listed.next() }
-    if next is some(unbeaten) and unbeaten.origin == row.origin {
-      _ = inquiry.consider(unbeaten)
-    } else if fit is not :ruled_out {
-      batch.open.get_or_insert(inquiry.row.standing(), []).push(batch.inquiries.size)
+  explain_batch(search.plan, batch, rivals, print)
+}
+
+// A choice is known by its origin.
+spec fn is_borne_out(inquiry: Inquiry, answer: RowFile<Choice>) -> Bool {
+  inquiry.outcome is not :in_answer
+    or any Reader<Choice>.next(reader) returned some(found) {
+      reader.extent == answer.extent and found.origin == inquiry.row.origin
     }
-
-    batch.inquiries.push(inquiry)
-  }
-
-  explain_batch(plan, batch, rivals, print)
 }
 
-fn explain_batch<E>(
-  plan: Plan,
-  take batch: Batch,
-  rivals: RowFile<Choice>,
-  print: fn(Str) fails E,
-) {
-  proved require every each in batch.inquiries { is_marked(each.row, plan) }
+fn Inquiry.new(plan: Plan, take row: Choice, is_listed: Bool) -> Inquiry {
+  claim result.row == Choice { ..old row, is_maybe: result.row.is_maybe }
+  claim is_judged(result, plan)
+  claim result.outcome is :ruled_out or (result.outcome is :in_answer) == is_listed
 
-  claim before Inquiry.consider(_, unbeaten) { was_read(unbeaten, rivals) }
-  claim before verdict(_, inquiry) { is_marked(inquiry.row, plan) }
-
-  var open = batch.open.entry_list(), reader = rivals.reader()
-  while not open.is_empty() and reader.next() is some(unbeaten) {
-    open.retain(ties => {
-      if not ties.key.loses_to(unbeaten) { return true }
-      for i in ties.value { _ = batch.inquiries[i].consider(unbeaten) }
-      false
-    })
-  }
-
-  for inquiry in batch.inquiries {
-    print(printf.replace_control_chars("{describe(plan, inquiry.row)}: {verdict(plan, inquiry)}"))
+  // The row was found by other conditions than the query's, so a maybe isn't marked yet.
+  fit = fit_of(row, plan.conditions, plan.with_maybes)
+  row.is_maybe = fit is :maybe
+  Inquiry {
+    row,
+    outcome: if fit is :ruled_out { :ruled_out } else if is_listed { :in_answer } else { :beaten },
   }
 }
 
-spec fn is_marked(row: Choice, plan: Plan) -> Bool {
-  row.is_maybe
-    == (is_let_in(row, plan.conditions, plan.with_maybes) and not meets_all(row, plan.conditions))
+// It's ruled out, or marked as a maybe, just when the query's conditions say so.
+spec fn is_judged(inquiry: Inquiry, plan: Plan) -> Bool {
+  let_in = is_let_in(inquiry.row, plan.conditions, plan.with_maybes)
+  (inquiry.outcome is not :ruled_out) == let_in
+    and inquiry.row.is_maybe == (let_in and not meets_all(inquiry.row, plan.conditions))
 }
 
-fn verdict(plan: Plan, inquiry: Inquiry) -> Text {
+fn explain_batch<E>(plan: Plan, batch: [Inquiry], rivals: RowFile<Choice>, print: fn(Str) fails E) {
+  proved require every each in batch { is_judged(each, plan) }
+
+  claim before verdict(_, inquiry, _) { batch.has(inquiry) }
+  claim before beaten_by(_, winner, loser) {
+    was_read(winner, rivals) and knocks_out(winner, loser)
+  }
+
+  var losers = Set<Standing>()
+  for inquiry in batch {
+    if inquiry.outcome is :beaten { losers.put(inquiry.row.standing()) }
+  }
+
+  winners = winners_over(losers, rivals)
+  for inquiry in batch {
+    line = "{describe(plan, inquiry.row)}: {verdict(plan, inquiry, winners)}"
+    print(printf.replace_control_chars(line))
+  }
+}
+
+fn verdict(plan: Plan, inquiry: Inquiry, winners: Map<Standing, Choice>) -> Text {
+  proved require is_judged(inquiry, plan)
+
   claim (result == "unbeaten")
-    == (meets_all(inquiry.row, plan.conditions) and inquiry.finding is :in_answer)
+    == (meets_all(inquiry.row, plan.conditions) and inquiry.outcome is :in_answer)
+  claim before beaten_by(_, _, loser) { loser == inquiry.row }
 
-  failed = plan.failed_conditions(inquiry.row)
-  if not failed.is_empty() and not inquiry.row.is_maybe {
-    return "ruled out by {failed.join(" and ")}"
-  }
-
-  match inquiry.finding {
-    :open => panic("a choice that's let in is in the answer, or is beaten by one that is")
-    :in_answer if failed.is_empty() => "unbeaten"
-    :in_answer => "unbeaten, but check {failed.join(" and ")}"
-    :beaten(winner) => {
-      margins = plan.measures.filter_map(measure => margin(measure, winner, inquiry.row))
-      "beaten by {describe(plan, winner)} on {margins.join(", ")}"
+  row = inquiry.row
+  match inquiry.outcome {
+    :ruled_out => "ruled out by {plan.failed_conditions(row).join(" and ")}"
+    :in_answer if row.is_maybe => "unbeaten, but check {plan.failed_conditions(row).join(" and ")}"
+    :in_answer => "unbeaten"
+    :beaten => {
+      winner = winners.get(row.standing())
+        else panic("a choice that's let in is in the answer, or is beaten by one that is")
+      beaten_by(plan, winner, row)
     }
   }
+}
+
+fn beaten_by(plan: Plan, winner: Choice, loser: Choice) -> Text {
+  claim before describe(_, named) { named == winner }
+
+  margins = plan.measures.filter_map(measure => margin(measure, winner, loser))
+  "beaten by {describe(plan, winner)} on {margins.join(", ")}"
 }
 
 // Returns none if the two are level on this measure.

@@ -1,11 +1,12 @@
 import sim
+import system { FakeDisk }
 import tasks
 import server/scenarios { run_command }
 import ./choice { Choice }
 import ./helpers { output, refusal }
 import ./main
 import ./model { Berth, Trip, crowded_trip, crowded_trip_with_formulas, crowded_trip_with_maybes }
-import ./plan { Plan }
+import ./store
 
 fn described(trip: Trip, berths: [Berth], berth: Berth) -> Text {
   (harbor, mooring) = berth.numbers
@@ -75,24 +76,41 @@ test "with no moorings, there's no choice to ask about" with scenarios {
   check_against_model(Trip { ..crowded_trip(each(u64(1), 2, 3, 4)), moorings: [] }, 1)
 }
 
-fn tied_row(number: Int) -> Choice { Choice { costs: [1], origin: (number, 0), cells: ([], []) } }
+fn free_harbor(number: Int) -> Choice {
+  Choice { costs: [0], origin: (number, 0), cells: (["0"], []) }
+}
 
-test "a choice that the answer has lost isn't called unbeaten, even if its twin is there" {
-  sim.allow_panics(1)
-  anything = Plan {
-    tables: [],
-    definitions: [],
-    selected: [],
-    keys: [],
-    conditions: [],
-    measures: [],
-    with_maybes: false,
+fn file_of(rows: [Choice], opened: Search) -> RowFile<Choice> {
+  var writer = row_file.scratch<Choice>(opened.database)
+  for row in rows { writer.add(row) }
+  writer.finish()
+}
+
+// Returns what why says of a choice if it's given this answer, which may be a wrong one.
+fn reasons(row: Choice, answer: [Choice]) -> List<Text> {
+  settings = search.Settings {
+    strategy: :auto,
+    window: 1,
+    buffer: 1,
+    prunes: true,
+    max_passes: none,
+    is_verbose: false,
   }
 
-  var inquiry = Inquiry { row: tied_row(2) }
-  expect not inquiry.consider(tied_row(1))
-  expect tasks.isolated(() => verdict(anything, inquiry)) fails tasks.StopReport { .. }
+  var lines = List<Text>()
+  search.with_open("db", "select fee from harbors skyline of fee min", settings, opened => {
+    (asked, listed) = (file_of([row], opened), file_of(answer, opened))
+    explain_each(opened, asked, listed, first_of_each_tie(opened, listed), line => lines.push(line))
+  })
 
-  expect inquiry.consider(tied_row(2))
-  expect verdict(anything, inquiry) == "unbeaten"
+  lines
+}
+
+test "a choice that the answer has lost isn't called unbeaten, even if its twin is there"
+    with Fs, Disk, FileInfo, FileControl = FakeDisk.new() {
+  sim.allow_panics(1)
+  store.create_table("db", "harbors", schema.parse_columns(["fee:number"]))
+  (row, twin) = (free_harbor(2), free_harbor(each(1, 3)))
+  expect tasks.isolated(() => reasons(row, [twin])) fails tasks.StopReport { .. }
+  expect reasons(row, [row, twin].sorted()) == ["0 [harbors 2]: unbeaten"]
 }
