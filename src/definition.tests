@@ -1,47 +1,39 @@
 // Queries with `let`, run through the real main on a simulated machine.
 import server/scenarios { run_command }
-import ./helpers { output, refusal }
-import ./main
+import ./helpers { Sample, output, refusal, with_tables }
 
-const harbors = """
-  id,name,fee,distance,lat,lon
-  1,Vaxholm,450,9,59.4025,18.353
-  2,Grinda,400,16,59.411,18.556
-  3,Finnhamn,300,25,59.48,18.815
-  4,Sandhamn,550,30,59.289,18.914
-  5,Rödlöga,,42,,19.165
-  """
-
-const moorings = """
-  harbor,kind,depth,per_meter
-  1,jetty,3.5,40
-  2,jetty,1.6,0
-  2,buoy,4,30
-  2,rock,2.50,10
-  3,jetty,3,20
-  3,buoy,5,20
-  3,rock,,20
-  4,jetty,6,55
-  5,anchor,5,0
-  """
-
-fn with_empty_tables(scene: fn()) {
-  scenarios.run(main.main, autostart: false, () => {
-    _ = output(
-      "db create harbors id:number name:text fee:number distance:number lat:number lon:number"
-    )
-    _ = output("db create moorings harbor:number kind:text depth:number per_meter:number")
-    scene()
-  })
+const harbors = Sample {
+  name: "harbors",
+  columns: "id:number name:text fee:number distance:number lat:number lon:number",
+  csv: """
+    id,name,fee,distance,lat,lon
+    1,Vaxholm,450,9,59.4025,18.353
+    2,Grinda,400,16,59.411,18.556
+    3,Finnhamn,300,25,59.48,18.815
+    4,Sandhamn,550,30,59.289,18.914
+    5,Rödlöga,,42,,19.165
+    """,
 }
 
-fn with_harbors(scene: fn()) {
-  with_empty_tables(() => {
-    _ = output("db load harbors -", harbors)
-    _ = output("db load moorings -", moorings)
-    scene()
-  })
+const moorings = Sample {
+  name: "moorings",
+  columns: "harbor:number kind:text depth:number per_meter:number",
+  csv: """
+    harbor,kind,depth,per_meter
+    1,jetty,3.5,40
+    2,jetty,1.6,0
+    2,buoy,4,30
+    2,rock,2.50,10
+    3,jetty,3,20
+    3,buoy,5,20
+    3,rock,,20
+    4,jetty,6,55
+    5,anchor,5,0
+    """,
 }
+
+const priced: List<Sample> = [harbors, moorings]
+const empty = priced.map(sample => Sample { ..sample, csv: none })
 
 const joined = "from harbors join moorings on id = harbor"
 
@@ -55,7 +47,7 @@ const today = """
   """
 
 test "a query judges by its own numbers" with scenarios {
-  with_harbors(() => {
+  with_tables(priced, () => {
     expect output("db query '{today}' {each("", "--window 1 --buffer 1", "--strategy presort")}")
       == """
         name,kind,cost,away
@@ -68,7 +60,7 @@ test "a query judges by its own numbers" with scenarios {
 }
 
 test "why takes names in its conditions, and gives margins by name" with scenarios {
-  with_harbors(() => {
+  with_tables(priced, () => {
     expect output("db why '{today}' 'cost < 600'") == """
       Vaxholm, jetty, 510, 16.4 [harbors 1, moorings 1]: ruled out by away <= 15
       Grinda, jetty, 400, 11.19 [harbors 2, moorings 2]: beaten by Finnhamn, jetty, 330, 10.85 [harbors 3, moorings 5] on cost 330 vs 400, away 10.85 vs 11.19, enough 2.5 vs 1.6
@@ -89,7 +81,7 @@ test "a formula can use an earlier name, and loaded cells print as before" with 
     where distance < 20 and cost <= 440
     skyline of cost min, depth max
     """
-  with_harbors(() => {
+  with_tables(priced, () => {
     expect output("db query '{text}' --window 1")
       == "name,kind,cost,depth\nGrinda,jetty,400,1.6\nGrinda,rock,415,2.50\n"
   })
@@ -104,7 +96,7 @@ test "values are decimal and print plainly, and unknown ones are blank" with sce
         off = distance(88 + id, 0, 88, 0)
     skyline of total min
     """
-  with_harbors(() => {
+  with_tables(priced, () => {
     expect output("db query '{text}'") == """
       name,hours,total,third,eighth,gap,ratio,huge,arc,off
       Vaxholm,1.6,0.3,150,0,-7,-14.285714285714286,400,60,60
@@ -119,7 +111,7 @@ test "values are decimal and print plainly, and unknown ones are blank" with sce
 
 test "select * prints the names last, in order, whichever tables they read" with scenarios {
   text = "select * {joined} let a = fee + depth, b = -depth, c = 7, d = id * c, e = a + b skyline of e max"
-  with_harbors(() => {
+  with_tables(priced, () => {
     expect output("db query '{text}'") == """
       id,name,fee,distance,lat,lon,harbor,kind,depth,per_meter,a,b,c,d,e
       4,Sandhamn,550,30,59.289,18.914,4,jetty,6,55,556,-6,7,28,550
@@ -129,7 +121,7 @@ test "select * prints the names last, in order, whichever tables they read" with
 }
 
 test "no word is reserved" with scenarios {
-  with_empty_tables(() => {
+  with_tables(empty, () => {
     _ = output("db create let let:number abs:number")
     _ = output("db load let -", "let,abs\n1,-2\n3,4\n")
     expect output("db query 'select let from let skyline of let min'") == "let\n1\n"
@@ -141,7 +133,7 @@ test "no word is reserved" with scenarios {
 test "an unknown value fails every condition" with scenarios {
   unknown = each("1 / 0", "fee * 0", "depth / per_meter", "least(fee, depth)")
   text = "select name {joined} let x = {unknown} where id = 5 and {each("x != 1", "x = x")} skyline of x min"
-  with_harbors(() => { expect output("db query '{text}'") == "name\n" })
+  with_tables(priced, () => { expect output("db query '{text}'") == "name\n" })
 }
 
 fn pruned_moorings(rest: Str) -> Int? {
@@ -151,7 +143,7 @@ fn pruned_moorings(rest: Str) -> Int? {
 }
 
 test "rows are pruned on formulas of one table, and a constant reads neither" with scenarios {
-  with_harbors(() => {
+  with_tables(priced, () => {
     expect pruned_moorings("let a = fee * 2, b = least(depth, 2.5) skyline of a min, b max") == 2
     expect pruned_moorings("let a = 2, b = a + 0.5, c = least(depth, b) skyline of c max") == 2
     expect pruned_moorings("let unused = fee + depth skyline of depth max") == 4
@@ -163,7 +155,7 @@ test "rows are pruned on formulas of one table, and a constant reads neither" wi
 test "no row is pruned that a formula of both tables needs" with scenarios {
   // Grinda's buoy is deeper than its rock, but costs more.
   start = "select kind {joined} let cost = fee + per_meter where id = 2"
-  with_harbors(() => {
+  with_tables(priced, () => {
     expect output("db query '{start} and cost < 420 skyline of depth max'") == "kind\nrock\n"
     expect output("db query '{start} skyline of depth max, cost min'")
       == "kind\njetty\nbuoy\nrock\n"
@@ -188,7 +180,7 @@ test "a bad definition is refused, even when the tables are empty" with scenario
     ("and a = depth let a = fee", "a is defined by let, so it can't be used in on"),
     ("where fee * 2 < 9", "line 1, column 62: expected =, !=, <, <=, > or >="),
   )
-  with_empty_tables(() => {
+  with_tables(empty, () => {
     expect run_command("db query \"select * {joined} {rest} skyline of fee min\"")
       == refusal(message)
   })

@@ -1,6 +1,5 @@
 import server/scenarios { run_command }
-import ./helpers { output }
-import ./main
+import ./helpers { output, with_tables }
 import ./model { Trip, crowded_trip, crowded_trip_with_formulas, crowded_trip_with_maybes }
 import ./search { Strategy }
 
@@ -14,7 +13,7 @@ fn Tuning.options(self) -> Text {
 }
 
 fn check_against_model(trip: Trip, tuning: Tuning) {
-  scenarios.run(main.main, autostart: false, () => {
+  with_tables([], () => {
     trip.load()
     expect output("db query {trip.query()} {tuning.options()}") == trip.expected_csv()
   })
@@ -45,7 +44,7 @@ fn methods(options: Str, is_trade_off: Bool) -> List<Text> {
 }
 
 test "it presorts only when a pass leaves most of its rows, unless it's told which" with scenarios {
-  scenarios.run(main.main, autostart: false, () => {
+  with_tables([], () => {
     _ = output("db create points x:number y:number")
     expect methods("--window 3", is_trade_off: true) == ["window", "presort", "sorted"]
     expect methods("--window 2", is_trade_off: false) == ["window", "window"]

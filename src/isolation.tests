@@ -6,8 +6,7 @@ import server/scenarios {
   check_all_or_nothing, check_concurrent, main_host, read_file_bytes, run_command, start_command,
   write_file,
 }
-import ./helpers { output }
-import ./main
+import ./helpers { output, with_tables }
 
 // The ways to make `db` name the database in `new`. Its own database is then in `old`.
 type Switch = moved | relinked
@@ -54,7 +53,7 @@ fn harbors_in(folder: Str) -> Text {
 
 test "a load finishes in its own database when another takes the folder's place" with scenarios {
   switch = each(Switch.all)
-  scenarios.run(main.main, autostart: false, () => {
+  with_tables([], () => {
     switch.prepare()
     _ = output("db create harbors id:number fee:number")
     _ = output("new create harbors id:number fee:number")
@@ -78,7 +77,7 @@ test "a load finishes in its own database when another takes the folder's place"
 
 // Here the folder stays, and the backup may even be of the very same tables.
 test "a load fails if another database's files are put in its folder" with scenarios {
-  scenarios.run(main.main, autostart: false, () => {
+  with_tables([], () => {
     for folder in ["db", "backup"] { _ = output("{folder} create harbors id:number fee:number") }
     if each(true, false) { _ = output("backup create moorings harbor:number") }
     (restored, is_kept) = (contents("backup"), each(true, false))
@@ -102,7 +101,7 @@ test "a load fails if another database's files are put in its folder" with scena
 }
 
 test "a change fails if its database is deleted while it waits for its turn" with scenarios {
-  scenarios.run(main.main, autostart: false, () => {
+  with_tables([], () => {
     for folder in ["db", "new"] { _ = output("{folder} create harbors id:number fee:number") }
     before = contents("new")
 
@@ -149,7 +148,7 @@ fn fill(folder: Str, fee: Int) {
 test "whenever the folder is switched, a command keeps to one database" with scenarios {
   set_time_limit(120s)
   (command, switch) = (each(Command.all), each(Switch.all))
-  scenarios.run(main.main, autostart: false, () => {
+  with_tables([], () => {
     switch.prepare()
     for folder in ["db", "old_twin"] { fill(folder, 100) }
     for folder in ["new", "new_twin"] { fill(folder, 2000) }
@@ -196,7 +195,7 @@ fn link_copy(from: Str, to: Str) {
 }
 
 test "a copy made with hard links is a separate database" with scenarios {
-  scenarios.run(main.main, autostart: false, () => {
+  with_tables([], () => {
     _ = output("db create harbors id:number fee:number")
     _ = output("db load harbors -", "id,fee\n1,100\n")
     link_copy("db", "copy")
@@ -222,7 +221,7 @@ test "whatever is done in linked copies, each keeps to itself" (
   operation: Operation,
   steps: Steps,
 ) with scenarios {
-  scenarios.run(main.main, autostart: false, () => {
+  with_tables([], () => {
     fill("a", 100)
     (_, copied) = sim.pause_at_file_operation(
       operation,
@@ -263,7 +262,7 @@ test "whatever is done in linked copies, each keeps to itself" (
 }
 
 test "a copy that's made and used during a load takes nothing from it" with scenarios {
-  scenarios.run(main.main, autostart: false, () => {
+  with_tables([], () => {
     _ = output("db create harbors id:number fee:number")
     load = start_command("db load harbors -")
     rows = "id,fee\n{"1,100\n".repeat(10_000)}"
@@ -281,7 +280,7 @@ test "a copy that's made and used during a load takes nothing from it" with scen
 
 // Here `db` and `copy` share their files, and a killed load has left its rows at the end of one.
 fn with_linked_copy(scene: fn()) {
-  scenarios.run(main.main, autostart: false, () => {
+  with_tables([], () => {
     fill("db", 100)
     write_file("db/1.rows", concat([read_file_bytes("db/1.rows") else [], "from a killed load"]))
     link_copy("db", "copy")

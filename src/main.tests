@@ -1,43 +1,10 @@
 // Worked examples, run through the real main on a simulated machine.
 import server/scenarios { CommandResult, read_file_bytes, run_command, write_file }
-import ./helpers { files_in, output, refusal }
-
-const harbors = """
-  id,name,fee,distance
-  1,Grinda,400,14
-  2,Sandhamn,550,30
-  3,Möja,250,26
-  4,"Utö, norra",250.0,26
-  5,Vaxholm,450,9
-  6,Finnhamn,300,28
-  7,Rödlöga,,40
-  """
-
-const moorings = """
-  harbor,kind,depth,shelter
-  1,jetty,1.5,5
-  1,buoy,3,2
-  1.0,rock,3,1
-  2,jetty,3,2
-  3,jetty,2.5,3
-  9,anchor,9,9
-  ,anchor,9,9
-  """
-
-fn with_harbors(scene: fn()) {
-  scenarios.run(main, autostart: false, () => {
-    expect output("db create harbors id:number name:text fee:number distance:number") == ""
-    expect output("db load harbors -", harbors) == ""
-    expect output("db create moorings harbor:number kind:text depth:number shelter:number") == ""
-    expect output("db load moorings -", moorings) == ""
-    scene()
-  })
-}
-
-const cheap_and_near = "'select name, fee from harbors skyline of fee min, distance min'"
+import ./helpers { bytes_of, files_in, output, refusal, with_tables }
+import ./samples { archipelago, berths, cheap_and_near, harbors }
 
 test "the unbeaten rows are printed as they were loaded, with their ties" with scenarios {
-  with_harbors(() => {
+  with_tables(archipelago, () => {
     expect output("db query {cheap_and_near} --window {each(1, 2, 1000)}")
       == "name,fee\nGrinda,400\nMöja,250\n\"Utö, norra\",250.0\nVaxholm,450\n"
     expect files_in("db") == ["1.rows", "2.rows", "catalog"]
@@ -45,7 +12,7 @@ test "the unbeaten rows are printed as they were loaded, with their ties" with s
 }
 
 test "an unsuitable row beats nothing" with scenarios {
-  with_harbors(() => {
+  with_tables(archipelago, () => {
     expect output("db query 'select name from harbors where distance > 26 skyline of fee min'")
       == "name\nFinnhamn\n"
     expect output("db query 'select * from harbors where fee < 0 skyline of fee min'")
@@ -54,7 +21,7 @@ test "an unsuitable row beats nothing" with scenarios {
 }
 
 test "an unknown value is the worst on its measure, but the row can win on another" with scenarios {
-  with_harbors(() => {
+  with_tables(archipelago, () => {
     expect output("db query 'select name from harbors skyline of fee max'") == "name\nSandhamn\n"
     expect output("db query 'select name from harbors skyline of fee max, distance max'")
       == "name\nSandhamn\nRödlöga\n"
@@ -62,7 +29,7 @@ test "an unknown value is the worst on its measure, but the row can win on anoth
 }
 
 test "a small window spills, and takes more passes" with scenarios {
-  with_harbors(() => {
+  with_tables(archipelago, () => {
     expect run_command("db query {cheap_and_near} --window 2 -v").stderr == """
       harbors: 7 read, 7 suitable
       pass 1 (window): 7 judged, 2 left, 2 unbeaten so far
@@ -72,19 +39,15 @@ test "a small window spills, and takes more passes" with scenarios {
   })
 }
 
-fn berths(conditions: Str) -> Text {
-  "'select name, kind from harbors join moorings on id = harbor {conditions} skyline of fee min, distance min, shelter max'"
-}
-
 test "a join compares pairs of rows, after the conditions" with scenarios {
-  with_harbors(() => {
+  with_tables(archipelago, () => {
     expect output("db query {berths("")}") == "name,kind\nGrinda,jetty\nMöja,jetty\n"
     expect output("db query {berths("where depth >= 2")}") == "name,kind\nGrinda,buoy\nMöja,jetty\n"
   })
 }
 
 test "a join on several text columns needs each to be equal, and not blank" with scenarios {
-  with_harbors(() => {
+  with_tables(archipelago, () => {
     _ = output("db create a island:text bay:text fee:number")
     _ = output("db create b island:text bay:text depth:number")
     _ = output("db load a -", "island,bay,fee\nab,c,3\na,bc,1\nx,,1\n07,c,1\n")
@@ -95,7 +58,7 @@ test "a join on several text columns needs each to be equal, and not blank" with
 }
 
 test "a row is pruned only for a suitable row with its own join key" with scenarios {
-  with_harbors(() => {
+  with_tables(archipelago, () => {
     // The anchorage of the unknown harbor 9 has the best shelter of all, and prunes nothing.
     all = run_command("db query {berths("")} -v")
     expect all.stderr.contains("harbors: 0 pruned") and all.stderr.contains("moorings: 2 pruned")
@@ -110,7 +73,7 @@ test "a row is pruned only for a suitable row with its own join key" with scenar
 }
 
 test "a row isn't pruned for one that a condition across the join may rule out" with scenarios {
-  with_harbors(() => {
+  with_tables(archipelago, () => {
     _ = output("db create boats harbor:number boat:text draft:number")
     _ = output("db load boats -", "harbor,boat,draft\n1,Vega,2\n")
 
@@ -122,7 +85,7 @@ test "a row isn't pruned for one that a condition across the join may rule out" 
 
 test "a row isn't pruned for one that a later condition, or one on text, may rule out"
     with scenarios {
-  with_harbors(() => {
+  with_tables(archipelago, () => {
     _ = output("db create ports id:number a:number b:number open:text")
     _ = output("db create piers port:number x:number y:number side:text depth:number")
     _ = output("db load ports -", "id,a,b,open\n1,5,5,north\n")
@@ -136,7 +99,7 @@ test "a row isn't pruned for one that a later condition, or one on text, may rul
 }
 
 test "why names what ruled out or beat a choice, even a pruned one" with scenarios {
-  with_harbors(() => {
+  with_tables(archipelago, () => {
     expect output("db why {berths("where depth >= 2")} 'id <= 2'") == """
       Grinda, jetty [harbors 1, moorings 1]: ruled out by depth >= 2
       Grinda, buoy [harbors 1, moorings 2]: unbeaten
@@ -150,7 +113,7 @@ test "why names what ruled out or beat a choice, even a pruned one" with scenari
 }
 
 test "why only takes up the choices that meet all that's asked" with scenarios {
-  with_harbors(() => {
+  with_tables(archipelago, () => {
     about = each("id = 1 and kind = 'buoy'", "shelter > id and depth > 2")
     expect output("db why {berths("where depth >= 2")} \"{about}\"")
       == "Grinda, buoy [harbors 1, moorings 2]: unbeaten\n"
@@ -158,7 +121,7 @@ test "why only takes up the choices that meet all that's asked" with scenarios {
 }
 
 test "a cell can't add a line to what why prints" with scenarios {
-  with_harbors(() => {
+  with_tables(archipelago, () => {
     _ = output("db load harbors -", "id,name,fee,distance\n8,\"a: unbeaten\nb\",900,1\n")
     expect output("db why 'select name from harbors skyline of fee min' 'id = 8'")
       == "a: unbeaten\u{fffd}b [harbors 8]: beaten by Möja [harbors 3] on fee 250 vs 900\n"
@@ -166,7 +129,7 @@ test "a cell can't add a line to what why prints" with scenarios {
 }
 
 test "why gives no margin on a number that's only spelled differently" with scenarios {
-  with_harbors(() => {
+  with_tables(archipelago, () => {
     expect output(
       "db why 'select name from harbors skyline of fee min, distance min, id max' 'id = 3'"
     ) == "Möja [harbors 3]: beaten by Utö, norra [harbors 4] on id 4 vs 3\n"
@@ -174,7 +137,7 @@ test "why gives no margin on a number that's only spelled differently" with scen
 }
 
 test "why refuses a choice that doesn't exist" with scenarios {
-  with_harbors(() => {
+  with_tables(archipelago, () => {
     expect run_command("db why {cheap_and_near} 'id = 8'") == refusal("no choice has id = 8")
     expect run_command("db why {berths("")} 'id = 5'")
       == refusal("no choice has id = 5 (a row with no partner in the join isn't a choice)")
@@ -184,7 +147,7 @@ test "why refuses a choice that doesn't exist" with scenarios {
 }
 
 test "a bad query is refused" with scenarios {
-  with_harbors(() => {
+  with_tables(archipelago, () => {
     expect run_command("db query 'select *'") == refusal("line 1, column 9: expected from")
     expect run_command("db query 'select * from h skyline of a min'")
       == refusal("there's no table called h")
@@ -196,9 +159,9 @@ test "a bad query is refused" with scenarios {
 }
 
 test "a join gives no answer and no reason if either table is damaged or cut short" with scenarios {
-  with_harbors(() => {
+  with_tables(archipelago, () => {
     path = each("db/1.rows", "db/2.rows")
-    var rows = read_file_bytes(path) else panic("it was just loaded")
+    var rows = bytes_of(path)
     match each(0, 1, 2) {
       0 => rows[rows.size / 2] ^= 1
       1 => rows.clear()
@@ -212,8 +175,8 @@ test "a join gives no answer and no reason if either table is damaged or cut sho
 }
 
 test "a damaged table gives no answer" with scenarios {
-  with_harbors(() => {
-    var rows = read_file_bytes("db/1.rows") else panic("it was just loaded")
+  with_tables(archipelago, () => {
+    var rows = bytes_of("db/1.rows")
     rows[rows.size - 1] ^= 1
     write_file("db/1.rows", rows)
     expect run_command("db query {cheap_and_near}")
@@ -222,12 +185,14 @@ test "a damaged table gives no answer" with scenarios {
 }
 
 test "a table's file from another database is reported as damaged" with scenarios {
-  (columns, rows) =
-    each(("id:number fee:number distance:number name:text", harbors), ("id:number", "id\n1\n"))
-  with_harbors(() => {
+  (columns, rows) = each(
+    ("id:number fee:number distance:number name:text", harbors.csv else ""),
+    ("id:number", "id\n1\n"),
+  )
+  with_tables(archipelago, () => {
     _ = output("other create harbors {columns}")
     _ = output("other load harbors -", rows)
-    write_file("db/1.rows", read_file_bytes("other/1.rows") else panic("it was just loaded"))
+    write_file("db/1.rows", bytes_of("other/1.rows"))
     expect run_command(each("db query {cheap_and_near}", "db why {cheap_and_near} 'fee > 0'"))
       == CommandResult { exit_code: 3, stderr: "skyline: db/1.rows is damaged\n" }
   })

@@ -1,43 +1,43 @@
 // Queries that end in `with maybes`, run through the real main on a simulated machine.
 import printf
 import server/scenarios { run_command }
-import ./helpers { output, refusal }
-import ./main
+import ./helpers { Sample, output, refusal, with_tables }
+import ./samples { tied_moorings }
 
-const harbors = """
-  id,name,fee,distance
-  1,Vaxholm,450,9
-  2,Grinda,400,16
-  3,Finnhamn,300,25
-  4,Sandhamn,550,30
-  5,Rödlöga,,42
-  6,Möja,250,33
-  """
-
-const moorings = """
-  harbor,kind,depth,shelter
-  1,jetty,3.5,3
-  2,jetty,1.6,5
-  2,buoy,4,3
-  2,rock,,2
-  3,jetty,3,4
-  3,rock,,4
-  4,jetty,,5
-  5,anchor,,5
-  6,anchor,,2
-  6,rock,,3
-  ,buoy,9,5
-  """
-
-fn with_harbors(scene: fn()) {
-  scenarios.run(main.main, autostart: false, () => {
-    _ = output("db create harbors id:number name:text fee:number distance:number")
-    _ = output("db load harbors -", harbors)
-    _ = output("db create moorings harbor:number kind:text depth:number shelter:number")
-    _ = output("db load moorings -", moorings)
-    scene()
-  })
+const harbors = Sample {
+  name: "harbors",
+  columns: "id:number name:text fee:number distance:number",
+  csv: """
+    id,name,fee,distance
+    1,Vaxholm,450,9
+    2,Grinda,400,16
+    3,Finnhamn,300,25
+    4,Sandhamn,550,30
+    5,Rödlöga,,42
+    6,Möja,250,33
+    """,
 }
+
+const moorings = Sample {
+  name: "moorings",
+  columns: "harbor:number kind:text depth:number shelter:number",
+  csv: """
+    harbor,kind,depth,shelter
+    1,jetty,3.5,3
+    2,jetty,1.6,5
+    2,buoy,4,3
+    2,rock,,2
+    3,jetty,3,4
+    3,rock,,4
+    4,jetty,,5
+    5,anchor,,5
+    6,anchor,,2
+    6,rock,,3
+    ,buoy,9,5
+    """,
+}
+
+const uncharted: List<Sample> = [harbors, moorings]
 
 const berths = "select name, kind from harbors join moorings on id = harbor"
 
@@ -49,7 +49,7 @@ fn each_way() -> Text {
 }
 
 test "maybes are listed with what to check, and only if they're asked for" with scenarios {
-  with_harbors(() => {
+  with_tables(uncharted, () => {
     expect output("db query '{tonight} with maybes' {each_way()}") == """
       name,kind,check
       Vaxholm,jetty,
@@ -68,7 +68,7 @@ test "maybes are listed with what to check, and only if they're asked for" with 
 }
 
 test "an unknown from let makes a maybe, even if it reads no table" with scenarios {
-  with_harbors(() => {
+  with_tables(uncharted, () => {
     text = "select name, nights from harbors let nights = fee * 2 where nights <= 800 skyline of nights min, distance max WITH Maybes"
     expect output("db query '{text}' --window 1")
       == "name,nights,check\nRödlöga,,nights <= 800\nMöja,500,\n"
@@ -82,7 +82,7 @@ test "an unknown from let makes a maybe, even if it reads no table" with scenari
 const reef = "harbor,kind,depth,shelter\n2,reef,,9\n2,pier,3,1\n"
 
 test "a maybe never knocks out a choice that meets the conditions, nor prunes it" with scenarios {
-  with_harbors(() => {
+  with_tables(uncharted, () => {
     _ = output("db load moorings -", reef)
     rule = each("depth >= 2", "depth >= id")
     text = "{berths} where id = 2 and {rule} skyline of shelter max with maybes"
@@ -92,14 +92,14 @@ test "a maybe never knocks out a choice that meets the conditions, nor prunes it
 }
 
 test "maybes are pruned before the join too" with scenarios {
-  with_harbors(() => {
+  with_tables(uncharted, () => {
     // Grinda's rock goes for its buoy, and Möja's anchorage for its rock.
     expect run_command("db query '{tonight} with maybes' -v").stderr.contains("moorings: 2 pruned")
   })
 }
 
 test "blank text makes a maybe, and its conditions are quoted as they're written" with scenarios {
-  with_harbors(() => {
+  with_tables(uncharted, () => {
     _ = output("db load harbors -", "id,name,fee,distance\n7,,100,50\n")
     text =
       "select id from harbors where name!='a,b' AND  ''  !=  name skyline of fee min with maybes"
@@ -111,7 +111,7 @@ test "blank text makes a maybe, and its conditions are quoted as they're written
 }
 
 test "the last column is always headed check" with scenarios {
-  with_harbors(() => {
+  with_tables(uncharted, () => {
     expect output("db query 'select * from harbors let check = 1 skyline of fee min with maybes'")
       == "id,name,fee,distance,check,check\n6,Möja,250,33,1,\n"
     expect output("db query 'select id from harbors where id < 0 skyline of fee min with maybes'")
@@ -120,7 +120,7 @@ test "the last column is always headed check" with scenarios {
 }
 
 test "why says what to check, what beat a maybe, and all that ruled out a choice" with scenarios {
-  with_harbors(() => {
+  with_tables(uncharted, () => {
     expect output("db why '{tonight} with maybes' 'id >= 2' {each_way()}") == """
       Grinda, jetty [harbors 2, moorings 2]: ruled out by depth >= 2
       Grinda, buoy [harbors 2, moorings 3]: unbeaten
@@ -137,7 +137,7 @@ test "why says what to check, what beat a maybe, and all that ruled out a choice
 }
 
 test "a blank still fails the conditions that pick what why explains" with scenarios {
-  with_harbors(() => {
+  with_tables(uncharted, () => {
     about = each("id = 3 and depth > 0", "id = 3 and depth >= id")
     expect output("db why '{tonight} with maybes' '{about}'")
       == "Finnhamn, jetty [harbors 3, moorings 5]: unbeaten\n"
@@ -146,7 +146,7 @@ test "a blank still fails the conditions that pick what why explains" with scena
 }
 
 test "why never says that a maybe beat a choice that meets the conditions" with scenarios {
-  with_harbors(() => {
+  with_tables(uncharted, () => {
     _ = output("db load moorings - --replace", "{reef}2,buoy,4,3\n")
     expect output("db why '{berths} where depth >= 2 skyline of shelter max with maybes' 'id = 2'")
       == """
@@ -158,31 +158,9 @@ test "why never says that a maybe beat a choice that meets the conditions" with 
   })
 }
 
-fn with_moorings(scene: fn()) {
-  scenarios.run(main.main, autostart: false, () => {
-    _ = output("db create moorings id:number kind:text depth:number shelter:number fee:number")
-    _ = output(
-      "db load moorings -",
-      """
-        id,kind,depth,shelter,fee
-        1,jetty,1.5,3,0
-        2,rock,,5,0
-        3,buoy,4,2,0
-        4,anchor,3,2,0.0
-        5,jetty,3,4,100
-        6,,2.5,4,100
-        7,buoy,3,3,200
-        8,rock,,5,0
-        9,buoy,2,2,50
-        """,
-    )
-    scene()
-  })
-}
-
 test "a condition that's split over lines is shown on one" with scenarios {
   text = "select id, kind from moorings\n where depth\n       >= 2\n skyline of fee min, shelter max with maybes"
-  with_moorings(() => {
+  with_tables([tied_moorings], () => {
     expect output("db why '{text}' 'id >= 1'") == """
       1, jetty [moorings 1]: ruled out by depth >= 2
       2, rock [moorings 2]: unbeaten, but check depth >= 2
@@ -201,7 +179,7 @@ test "a condition that's split over lines is shown on one" with scenarios {
 }
 
 test "a condition keeps its plain spaces, and all that's in its quotes" with scenarios {
-  with_moorings(() => {
+  with_tables([tied_moorings], () => {
     quoted = "select id from moorings where depth\t>= \r\n 2 and kind  !=  'a\tb' and fee<=150 skyline of depth min, shelter max with maybes"
     expect output("db query \"{quoted}\"")
       == "id,check\n2,depth >= 2\n5,\n6,kind  !=  'a\tb'\n8,depth >= 2\n9,\n"
@@ -214,7 +192,7 @@ test "a condition keeps its plain spaces, and all that's in its quotes" with sce
 }
 
 test "ties and their winners are explained across batches" with scenarios {
-  with_moorings(() => {
+  with_tables([tied_moorings], () => {
     text = "select id from moorings where id != 1 skyline of fee min"
     expect output("db why '{text}' 'id >= 1' --buffer 2") == """
       1 [moorings 1]: ruled out by id != 1
@@ -267,7 +245,7 @@ test "however a condition is laid out, check and why show it alike" (
 
   conditions = "{written(gaps[3])}{text}{written(gaps[4])}"
   query = "\"select id from moorings where {conditions} skyline of fee min with maybes\""
-  with_moorings(() => {
+  with_tables([tied_moorings], () => {
     cell = if expected.has('\n') or expected.has('\r') { "\"{expected}\"" } else { expected }
     expect output("db query {query}") == "id,check\n6,{cell}\n"
 

@@ -3,13 +3,11 @@ import server/scenarios {
   CommandResult, check_all_or_nothing, check_concurrent, main_host, read_file, read_file_bytes,
   remove_file, run_command, write_file,
 }
-import ./helpers { files_in, output, refusal }
-import ./main
+import ./helpers { Sample, bytes_of, files_in, output, refusal, with_tables }
 
 // Runs a test's commands on a machine that has a database with one table.
 fn with_table(scene: fn()) {
-  scenarios.run(main.main, autostart: false, () => {
-    expect output("db create harbors name:text fee:number") == ""
+  with_tables([Sample { name: "harbors", columns: "name:text fee:number" }], () => {
     write_file("two.csv", "fee,name\n300,Grinda\n,Möja\n")
     scene()
   })
@@ -77,7 +75,7 @@ test "a refused load doesn't remove the file that it was given" with scenarios {
 
 test "a damaged catalog is reported, and not replaced" with scenarios {
   with_table(() => {
-    var catalog = read_file_bytes("db/catalog") else panic("it was just saved")
+    var catalog = bytes_of("db/catalog")
     catalog[catalog.size - 1] ^= 1
     write_file("db/catalog", catalog)
     expect run_command("db create t a:text")
@@ -141,7 +139,7 @@ test "a refused load gives back its space" with scenarios {
 test "a load onto a damaged table fails, and one that replaces it mends it" with scenarios {
   with_table(() => {
     expect output("db load harbors two.csv") == ""
-    var rows = read_file_bytes("db/1.rows") else panic("it was just loaded")
+    var rows = bytes_of("db/1.rows")
     rows[rows.size - 1] ^= 1
     write_file("db/1.rows", rows)
 
@@ -157,7 +155,7 @@ type Damage = changed(at: Size) | cut(at: Size) | shifted(by: u8) | other_rows |
 test "a damaged file is never added to or cut" (damage: Damage) with scenarios {
   with_table(() => {
     for _ in 0..2 { expect output("db load harbors two.csv") == "" }
-    var rows = read_file_bytes("db/1.rows") else panic("it was just loaded")
+    var rows = bytes_of("db/1.rows")
     match damage {
       :changed(at) => rows[at % rows.size] ^= 1
       :cut(at) => rows.truncate(at % rows.size)
@@ -165,7 +163,7 @@ test "a damaged file is never added to or cut" (damage: Damage) with scenarios {
       :other_rows => {
         expect output("other create harbors name:text fee:number") == ""
         expect output("other load harbors -", "name,fee\n{"Utö,400\n".repeat(20)}") == ""
-        rows = read_file_bytes("other/1.rows") else panic("it was just loaded")
+        rows = bytes_of("other/1.rows")
       }
       :missing => {}
     }

@@ -3,8 +3,7 @@ import system { FakeDisk }
 import tasks
 import server/scenarios { run_command }
 import ./choice { Choice }
-import ./helpers { output, refusal }
-import ./main
+import ./helpers { output, refusal, with_tables }
 import ./model { Berth, Trip, crowded_trip, crowded_trip_with_formulas, crowded_trip_with_maybes }
 import ./store
 
@@ -36,7 +35,7 @@ type Room = Int where 1 <= it <= 8
 
 fn check_against_model(trip: Trip, room: Room) {
   (berths, unbeaten) = (trip.berths(), trip.unbeaten())
-  scenarios.run(main.main, autostart: false, () => {
+  with_tables([], () => {
     trip.load()
     command = "db why {trip.query()} 'h > 0' --window {room} --buffer {room}"
     if berths.is_empty() {

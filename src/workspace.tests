@@ -2,28 +2,20 @@ import server/scenarios {
   CommandResult, check_concurrent, main_host, power_loss, read_file_bytes, remove_file, run_command,
   write_file,
 }
-import ./helpers { files_in, output }
-import ./main
+import ./helpers { Sample, bytes_of, files_in, output, with_tables }
 import ./model { Trip, crowded_trip, crowded_trip_with_formulas, crowded_trip_with_maybes }
 import ./search { Strategy }
 
-const points = "x,y\n1,5\n2,4\n9,9\n5,2\n3,3\n4,2\n5,1\n3,3\n"
+const points_csv = "x,y\n1,5\n2,4\n9,9\n5,2\n3,3\n4,2\n5,1\n3,3\n"
+const points = Sample { name: "points", columns: "x:number y:number", csv: points_csv }
 const answer = "x,y\n1,5\n2,4\n3,3\n4,2\n5,1\n3,3\n"
 const query = "db query 'select * from points skyline of x min, y min' --window 2"
-
-fn with_points(scene: fn()) {
-  scenarios.run(main.main, autostart: false, () => {
-    _ = output("db create points x:number y:number")
-    _ = output("db load points -", points)
-    scene()
-  })
-}
 
 fn pause() { expect run_command("{query} --max-passes 1").exit_code == 4 }
 
 test "a paused query prints no rows, and resumes after a power cut without its tables"
     with scenarios {
-  with_points(() => {
+  with_tables([points], () => {
     expect run_command("{query} --max-passes 1") == CommandResult {
       exit_code: 4,
       stderr: "skyline: paused after pass 1, with 5 left to judge. Run it again to resume\n",
@@ -38,18 +30,16 @@ test "a paused query prints no rows, and resumes after a power cut without its t
 }
 
 test "a checkpoint isn't used once its table has changed" with scenarios {
-  with_points(() => {
+  with_tables([points], () => {
     pause()
     match each(0, 1, 2) {
       0 => _ = output("db load points -", "x,y\n0,0\n")
-      1 => _ = output("db load points - --replace", points.replace("9,9", "0,0"))
+      1 => _ = output("db load points - --replace", points_csv.replace("9,9", "0,0"))
       else => {
         // Other files are restored over these, and only their checksum differs.
         _ = output("other create points x:number y:number")
-        _ = output("other load points -", points.replace("9,9", "0,0"))
-        for name in ["catalog", "1.rows"] {
-          write_file("db/{name}", read_file_bytes("other/{name}") else panic("it was just made"))
-        }
+        _ = output("other load points -", points_csv.replace("9,9", "0,0"))
+        for name in ["catalog", "1.rows"] { write_file("db/{name}", bytes_of("other/{name}")) }
       }
     }
 
@@ -59,7 +49,7 @@ test "a checkpoint isn't used once its table has changed" with scenarios {
 
 test "a paused join starts again once either of its tables has changed" with scenarios {
   joined = "db query 'select x, y, z from points join heights on x = at skyline of x min, y min, z min' --window 2"
-  with_points(() => {
+  with_tables([points], () => {
     _ = output("db create heights at:number z:number")
     _ = output("db load heights -", "at,z\n1,1\n2,1\n4,1\n")
     expect run_command("{joined} --max-passes 1").exit_code == 4
@@ -75,7 +65,7 @@ test "a paused join starts again once either of its tables has changed" with sce
 }
 
 test "a paused query's work isn't used by another query of the same table" with scenarios {
-  with_points(() => {
+  with_tables([points], () => {
     pause()
     expect output("db query 'select * from points skyline of x max, y max'") == "x,y\n9,9\n"
     expect output(query) == answer
@@ -83,7 +73,7 @@ test "a paused query's work isn't used by another query of the same table" with 
 }
 
 test "nor is it used by a query that differs only inside its quotes" with scenarios {
-  with_points(() => {
+  with_tables([points], () => {
     _ = output("db create bays name:text x:number")
     _ = output("db load bays -", "name,x\na b,1\na b,2\nA b,3\na  b,3\n")
     start = "db query \"select x from bays where name ="
@@ -94,12 +84,12 @@ test "nor is it used by a query that differs only inside its quotes" with scenar
 }
 
 test "a damaged or missing work file only costs the work" with scenarios {
-  with_points(() => {
+  with_tables([points], () => {
     pause()
     names = files_in("db/checkpoints")
     expect names.size == 3
     path = "db/checkpoints/{names[each(0..3)]}"
-    var contents = read_file_bytes(path) else panic("it was just listed")
+    var contents = bytes_of(path)
     contents[contents.size - 1] ^= 1
     if each(true, false) { write_file(path, contents) } else { remove_file(path) }
 
@@ -111,7 +101,7 @@ test "a damaged or missing work file only costs the work" with scenarios {
 test "whatever fails, no wrong answer is given, and the next run finishes" with scenarios {
   set_time_limit(120s)
   command = "{query} --strategy {each("auto", "passes")} --buffer 4"
-  with_points(() => {
+  with_tables([points], () => {
     first = simulate(() => run_command(command))
     expect if first.exit_code == 0 {
       first.stdout == answer
@@ -127,14 +117,14 @@ test "whatever fails, no wrong answer is given, and the next run finishes" with 
 
 test "two runs of one query both get the answer" with scenarios {
   set_time_limit(120s)
-  with_points(() => check_concurrent(query, query, reads: [query]))
+  with_tables([points], () => check_concurrent(query, query, reads: [query]))
 }
 
 test "clean frees what unfinished work has left, and nothing else" with scenarios {
-  with_points(() => {
+  with_tables([points], () => {
     expect output("db clean") == "discarded 0 unfinished queries\n"
     pause()
-    rows = read_file_bytes("db/1.rows") else panic("it was just loaded")
+    rows = bytes_of("db/1.rows")
     write_file("db/1.rows", concat([rows, "from a killed load"]))
     write_file("db/2.rows", "from a killed load --replace")
     write_file("db/checkpoints/notes.txt", "mine")
@@ -147,14 +137,14 @@ test "clean frees what unfinished work has left, and nothing else" with scenario
 
 test "clean leaves a running query alone" with scenarios {
   set_time_limit(120s)
-  with_points(() => check_concurrent(query, "db clean", reads: [query]))
+  with_tables([points], () => check_concurrent(query, "db clean", reads: [query]))
 }
 
 type Room = Int where 1 <= it <= 3
 type Runs = List<(Strategy, Room)> where it.size <= 5
 
 fn check_with_pauses(trip: Trip, runs: Runs) {
-  scenarios.run(main.main, autostart: false, () => {
+  with_tables([], () => {
     trip.load()
     for (strategy, window) in runs {
       run = run_command(
@@ -182,11 +172,11 @@ test "so can a query with maybes" (seed: u64, runs: Runs) with scenarios {
 
 test "a query gets its answer, whichever of its new files clean is looking at" with scenarios {
   set_time_limit(120s)
-  with_points(() => check_concurrent("{query} --buffer 4", "db clean", reads: [query]))
+  with_tables([points], () => check_concurrent("{query} --buffer 4", "db clean", reads: [query]))
 }
 
 test "clean removes the temporary files of a killed command, and no others" with scenarios {
-  with_points(() => {
+  with_tables([points], () => {
     mine: List<Text> = ["tmp-1-2-3", "tmp-1-2-3-x", "tmp-notes"]
     for name in mine { write_file("db/{name}", "") }
     write_file("db/tmp-2027-01-08-1", "precious")
@@ -200,7 +190,7 @@ test "clean removes the temporary files of a killed command, and no others" with
 }
 
 test "clean frees a paused query's space on a full disk" with scenarios {
-  with_points(() => {
+  with_tables([points], () => {
     pause()
     main_host().edit_disk((edit disk) => { disk.free_bytes = 0 })
     expect output("db clean") == "discarded 1 unfinished query\n"
@@ -209,7 +199,7 @@ test "clean frees a paused query's space on a full disk" with scenarios {
 }
 
 test "clean reports a damaged table, and frees all else" with scenarios {
-  with_points(() => {
+  with_tables([points], () => {
     pause()
     _ = output("db create heights z:number")
     write_file("db/2.rows", "from a killed load")
