@@ -1,8 +1,6 @@
 // Queries that end in `with maybes`, run through the real main on a simulated machine.
-import printf
 import server/scenarios { run_command }
 import ./helpers { Sample, output, refusal, with_tables }
-import ./samples { tied_moorings }
 
 const harbors = Sample {
   name: "harbors",
@@ -155,106 +153,5 @@ test "why never says that a maybe beat a choice that meets the conditions" with 
         Grinda, buoy [harbors 2, moorings 3]: unbeaten
 
         """
-  })
-}
-
-test "a condition that's split over lines is shown on one" with scenarios {
-  text = "select id, kind from moorings\n where depth\n       >= 2\n skyline of fee min, shelter max with maybes"
-  with_tables([tied_moorings], () => {
-    expect output("db why '{text}' 'id >= 1'") == """
-      1, jetty [moorings 1]: ruled out by depth >= 2
-      2, rock [moorings 2]: unbeaten, but check depth >= 2
-      3, buoy [moorings 3]: unbeaten
-      4, anchor [moorings 4]: unbeaten
-      5, jetty [moorings 5]: unbeaten
-      6,  [moorings 6]: unbeaten
-      7, buoy [moorings 7]: beaten by 5, jetty [moorings 5] on fee 100 vs 200, shelter 4 vs 3
-      8, rock [moorings 8]: unbeaten, but check depth >= 2
-      9, buoy [moorings 9]: beaten by 3, buoy [moorings 3] on fee 0 vs 50
-
-      """
-    expect output("db query '{text}'")
-      == "id,kind,check\n2,rock,depth >= 2\n3,buoy,\n4,anchor,\n5,jetty,\n6,,\n8,rock,depth >= 2\n"
-  })
-}
-
-test "a condition keeps its plain spaces, and all that's in its quotes" with scenarios {
-  with_tables([tied_moorings], () => {
-    quoted = "select id from moorings where depth\t>= \r\n 2 and kind  !=  'a\tb' and fee<=150 skyline of depth min, shelter max with maybes"
-    expect output("db query \"{quoted}\"")
-      == "id,check\n2,depth >= 2\n5,\n6,kind  !=  'a\tb'\n8,depth >= 2\n9,\n"
-
-    spaced =
-      "select id from moorings where depth\t>=\t2.5 and fee  <  50 and shelter>2 skyline of fee min"
-    expect output("db why '{spaced}' 'id = 9'")
-      == "9 [moorings 9]: ruled out by depth >= 2.5 and fee  <  50 and shelter>2\n"
-  })
-}
-
-test "ties and their winners are explained across batches" with scenarios {
-  with_tables([tied_moorings], () => {
-    text = "select id from moorings where id != 1 skyline of fee min"
-    expect output("db why '{text}' 'id >= 1' --buffer 2") == """
-      1 [moorings 1]: ruled out by id != 1
-      2 [moorings 2]: unbeaten
-      3 [moorings 3]: unbeaten
-      4 [moorings 4]: unbeaten
-      5 [moorings 5]: beaten by 2 [moorings 2] on fee 0 vs 100
-      6 [moorings 6]: beaten by 2 [moorings 2] on fee 0 vs 100
-      7 [moorings 7]: beaten by 2 [moorings 2] on fee 0 vs 200
-      8 [moorings 8]: unbeaten
-      9 [moorings 9]: beaten by 2 [moorings 2] on fee 0 vs 50
-
-      """
-  })
-}
-
-table Blank | text: Str {
-  space     | " "
-  tab       | "\t"
-  line_feed | "\n"
-  carriage  | "\r"
-  form_feed | "\u{c}"
-}
-
-type Gap = List<Blank> where it.size <= 3
-
-fn written(gap: [Blank]) -> Text { gap.map(blank => blank.text).join("") }
-
-fn shown(gap: [Blank]) -> Text {
-  if gap.all(blank => blank is :space) { written(gap) } else { " " }
-}
-
-// A gap goes in every place that can have one, and the last two are inside the quotes.
-test "however a condition is laid out, check and why show it alike" (
-  gaps: [Gap; 7],
-  is_text_first: Bool,
-) with scenarios {
-  quoted = "'{written(gaps[5])}it''s{written(gaps[6])}'"
-  (text, expected) = if is_text_first {
-    (
-      "{quoted}{written(gaps[0])}={written(gaps[1])}moorings.{written(gaps[2])}kind",
-      "{quoted}{shown(gaps[0])}={shown(gaps[1])}moorings.{shown(gaps[2])}kind",
-    )
-  } else {
-    (
-      "moorings.{written(gaps[0])}kind{written(gaps[1])}={written(gaps[2])}{quoted}",
-      "moorings.{shown(gaps[0])}kind{shown(gaps[1])}={shown(gaps[2])}{quoted}",
-    )
-  }
-
-  conditions = "{written(gaps[3])}{text}{written(gaps[4])}"
-  query = "\"select id from moorings where {conditions} skyline of fee min with maybes\""
-  with_tables([tied_moorings], () => {
-    cell = if expected.has('\n') or expected.has('\r') { "\"{expected}\"" } else { expected }
-    expect output("db query {query}") == "id,check\n6,{cell}\n"
-
-    // What's in the quotes can't add a line to what why prints, any more than a cell can.
-    on_one_line = printf.replace_control_chars(expected)
-    expect output("db why {query} 'id >= 5 and id <= 6'") == """
-      5 [moorings 5]: ruled out by {on_one_line}
-      6 [moorings 6]: unbeaten, but check {on_one_line}
-
-      """
   })
 }

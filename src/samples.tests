@@ -35,7 +35,7 @@ pub const archipelago: List<Sample> = [harbors, moorings]
 
 pub const cheap_and_near = "'select name, fee from harbors skyline of fee min, distance min'"
 
-pub fn berths(conditions: Str) -> Text {
+pub fn best_berths(conditions: Str) -> Text {
   "'select name, kind from harbors join moorings on id = harbor {conditions} skyline of fee min, distance min, shelter max'"
 }
 

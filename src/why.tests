@@ -4,8 +4,75 @@ import tasks
 import server/scenarios { run_command }
 import ./choice { Choice }
 import ./helpers { output, refusal, with_tables }
+import ./samples { archipelago, best_berths, cheap_and_near, tied_moorings }
 import ./model { Berth, Trip, crowded_trip, crowded_trip_with_formulas, crowded_trip_with_maybes }
 import ./store
+
+test "why names what ruled out or beat a choice, even a pruned one" with scenarios {
+  with_tables(archipelago, () => {
+    expect output("db why {best_berths("where depth >= 2")} 'id <= 2'") == """
+      Grinda, jetty [harbors 1, moorings 1]: ruled out by depth >= 2
+      Grinda, buoy [harbors 1, moorings 2]: unbeaten
+      Grinda, rock [harbors 1, moorings 3]: beaten by Grinda, buoy [harbors 1, moorings 2] on shelter 2 vs 1
+      Sandhamn, jetty [harbors 2, moorings 4]: beaten by Grinda, buoy [harbors 1, moorings 2] on fee 400 vs 550, distance 14 vs 30
+
+      """
+    expect output("db why 'select name from harbors skyline of fee min' \"name = 'Rödlöga'\"")
+      == "Rödlöga [harbors 7]: beaten by Möja [harbors 3] on fee 250 vs unknown\n"
+  })
+}
+
+test "why only takes up the choices that meet all that's asked" with scenarios {
+  with_tables(archipelago, () => {
+    about = each("id = 1 and kind = 'buoy'", "shelter > id and depth > 2")
+    expect output("db why {best_berths("where depth >= 2")} \"{about}\"")
+      == "Grinda, buoy [harbors 1, moorings 2]: unbeaten\n"
+  })
+}
+
+test "a cell can't add a line to what why prints" with scenarios {
+  with_tables(archipelago, () => {
+    _ = output("db load harbors -", "id,name,fee,distance\n8,\"a: unbeaten\nb\",900,1\n")
+    expect output("db why 'select name from harbors skyline of fee min' 'id = 8'")
+      == "a: unbeaten\u{fffd}b [harbors 8]: beaten by Möja [harbors 3] on fee 250 vs 900\n"
+  })
+}
+
+test "why gives no margin on a number that's only spelled differently" with scenarios {
+  with_tables(archipelago, () => {
+    expect output(
+      "db why 'select name from harbors skyline of fee min, distance min, id max' 'id = 3'"
+    ) == "Möja [harbors 3]: beaten by Utö, norra [harbors 4] on id 4 vs 3\n"
+  })
+}
+
+test "why refuses a choice that doesn't exist" with scenarios {
+  with_tables(archipelago, () => {
+    expect run_command("db why {cheap_and_near} 'id = 8'") == refusal("no choice has id = 8")
+    expect run_command("db why {best_berths("")} 'id = 5'")
+      == refusal("no choice has id = 5 (a row with no partner in the join isn't a choice)")
+    expect run_command("db why {cheap_and_near} 'id ='")
+      == refusal("in the choice, line 1, column 5: expected a column")
+  })
+}
+
+test "ties and their winners are explained across batches" with scenarios {
+  with_tables([tied_moorings], () => {
+    text = "select id from moorings where id != 1 skyline of fee min"
+    expect output("db why '{text}' 'id >= 1' --buffer 2") == """
+      1 [moorings 1]: ruled out by id != 1
+      2 [moorings 2]: unbeaten
+      3 [moorings 3]: unbeaten
+      4 [moorings 4]: unbeaten
+      5 [moorings 5]: beaten by 2 [moorings 2] on fee 0 vs 100
+      6 [moorings 6]: beaten by 2 [moorings 2] on fee 0 vs 100
+      7 [moorings 7]: beaten by 2 [moorings 2] on fee 0 vs 200
+      8 [moorings 8]: unbeaten
+      9 [moorings 9]: beaten by 2 [moorings 2] on fee 0 vs 50
+
+      """
+  })
+}
 
 fn described(trip: Trip, berths: [Berth], berth: Berth) -> Text {
   (harbor, mooring) = berth.numbers
