@@ -1,4 +1,5 @@
-// Helpers for the tests that run the real main on a simulated machine.
+// Helpers for the tests, most of which run the real main on a simulated machine.
+import io
 import server/scenarios { CommandResult, main_host, read_file_bytes, run_command }
 import ./main
 
@@ -37,3 +38,6 @@ pub fn files_in(folder: Str) -> List<Text> {
 pub fn bytes_of(path: Str) -> List<u8> {
   read_file_bytes(path) else panic("the test has just made it")
 }
+
+// It's for tests that use a fake disk directly.
+pub fn here() -> io.Folder { io.Folder.open_to_edit(".") }

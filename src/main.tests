@@ -50,43 +50,3 @@ test "a bad query is refused" with scenarios {
     expect run_command("db query {cheap_and_near} --window 0").exit_code == 2
   })
 }
-
-test "a join gives no answer and no reason if either table is damaged or cut short" with scenarios {
-  with_tables(archipelago, () => {
-    path = each("db/1.rows", "db/2.rows")
-    var rows = bytes_of(path)
-    match each(0, 1, 2) {
-      0 => rows[rows.size / 2] ^= 1
-      1 => rows.clear()
-      else => rows = List.filled(rows.size, u8(0))
-    }
-
-    write_file(path, rows)
-    expect run_command(each("db query {best_berths("")}", "db why {best_berths("")} 'id = 1'"))
-      == CommandResult { exit_code: 3, stderr: "skyline: {path} is damaged\n" }
-  })
-}
-
-test "a damaged table gives no answer" with scenarios {
-  with_tables(archipelago, () => {
-    var rows = bytes_of("db/1.rows")
-    rows[rows.size - 1] ^= 1
-    write_file("db/1.rows", rows)
-    expect run_command("db query {cheap_and_near}")
-      == CommandResult { exit_code: 3, stderr: "skyline: db/1.rows is damaged\n" }
-  })
-}
-
-test "a table's file from another database is reported as damaged" with scenarios {
-  (columns, rows) = each(
-    ("id:number fee:number distance:number name:text", harbors.csv else ""),
-    ("id:number", "id\n1\n"),
-  )
-  with_tables(archipelago, () => {
-    _ = output("other create harbors {columns}")
-    _ = output("other load harbors -", rows)
-    write_file("db/1.rows", bytes_of("other/1.rows"))
-    expect run_command(each("db query {cheap_and_near}", "db why {cheap_and_near} 'fee > 0'"))
-      == CommandResult { exit_code: 3, stderr: "skyline: db/1.rows is damaged\n" }
-  })
-}

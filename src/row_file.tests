@@ -1,9 +1,8 @@
-import io
 import system { FakeDisk }
+import ./damage { each_damage_at }
+import ./helpers { here }
 
 with Fs, Disk, FileInfo, FileControl = FakeDisk.new()
-
-fn here() -> io.Folder { io.Folder.open_to_edit(".") }
 
 fn add_all(extent: Extent, rows: [Text]) -> Extent {
   var writer = extend<Text>(here(), "rows", extent)
@@ -33,10 +32,9 @@ test "rows read back across blocks, and a row may be larger than a block" {
   expect read_all(add_all(Extent {}, rows)) == rows
 }
 
-test "any changed byte or cut is noticed" {
+test "any changed byte or cut in a file of rows is noticed, and so is a file of zeros" {
   extent = add_all(add_all(Extent {}, ["ab"]), ["cd"])
-  at = each(0..extent.bytes)
-  if each(true, false) { Fs.files["rows"][at] ^= 1 } else { Fs.files["rows"].truncate(at) }
+  each_damage_at(each(0..extent.bytes)).apply(edit Fs.files["rows"])
   expect read_all(extent) fails Damaged { .. }
 }
 

@@ -1,4 +1,5 @@
 // Tables and queries that the tests of several modules use.
+import server/scenarios { run_command }
 import ./helpers { Sample }
 
 pub const harbors = Sample {
@@ -55,4 +56,15 @@ pub const tied_moorings = Sample {
     8,rock,,5,0
     9,buoy,2,2,50
     """,
+}
+
+pub const points_csv = "x,y\n1,5\n2,4\n9,9\n5,2\n3,3\n4,2\n5,1\n3,3\n"
+pub const points = Sample { name: "points", columns: "x:number y:number", csv: points_csv }
+
+// The window is too small for this to finish in one pass.
+pub const query_points = "db query 'select * from points skyline of x min, y min' --window 2"
+pub const best_points = "x,y\n1,5\n2,4\n3,3\n4,2\n5,1\n3,3\n"
+
+pub fn pause_points() {
+  expect run_command("{query_points} --max-passes 1").exit_code == 4
 }

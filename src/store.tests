@@ -73,16 +73,6 @@ test "a refused load doesn't remove the file that it was given" with scenarios {
   })
 }
 
-test "a damaged catalog is reported, and not replaced" with scenarios {
-  with_table(() => {
-    var catalog = bytes_of("db/catalog")
-    catalog[catalog.size - 1] ^= 1
-    write_file("db/catalog", catalog)
-    expect run_command("db create t a:text")
-      == CommandResult { exit_code: 3, stderr: "skyline: db/catalog is damaged\n" }
-  })
-}
-
 test "a load adds rows, or replaces them" with scenarios {
   with_table(() => {
     expect output("db load harbors two.csv") == ""
@@ -133,50 +123,6 @@ test "a refused load gives back its space" with scenarios {
       input: "name,fee\n{"x".repeat(70_000)},1\nbad",
     ).exit_code == 1
     expect read_file_bytes("db/1.rows")?.size == 0
-  })
-}
-
-test "a load onto a damaged table fails, and one that replaces it mends it" with scenarios {
-  with_table(() => {
-    expect output("db load harbors two.csv") == ""
-    var rows = bytes_of("db/1.rows")
-    rows[rows.size - 1] ^= 1
-    write_file("db/1.rows", rows)
-
-    expect run_command("db load harbors two.csv")
-      == CommandResult { exit_code: 3, stderr: "skyline: db/1.rows is damaged\n" }
-    expect output("db load harbors two.csv --replace") == ""
-    expect output(list_harbors) == "name,fee\nGrinda,300\n"
-  })
-}
-
-type Damage = changed(at: Size) | cut(at: Size) | shifted(by: u8) | other_rows | missing
-
-test "a damaged file is never added to or cut" (damage: Damage) with scenarios {
-  with_table(() => {
-    for _ in 0..2 { expect output("db load harbors two.csv") == "" }
-    var rows = bytes_of("db/1.rows")
-    match damage {
-      :changed(at) => rows[at % rows.size] ^= 1
-      :cut(at) => rows.truncate(at % rows.size)
-      :shifted(by) => rows = List.filled(Int(by) + 1, u8(0)) + rows
-      :other_rows => {
-        expect output("other create harbors name:text fee:number") == ""
-        expect output("other load harbors -", "name,fee\n{"Utö,400\n".repeat(20)}") == ""
-        rows = bytes_of("other/1.rows")
-      }
-      :missing => {}
-    }
-
-    if damage is :missing { remove_file("db/1.rows") } else { write_file("db/1.rows", rows) }
-    before = read_file_bytes("db/1.rows")
-    for command in ["db clean", "db load harbors two.csv"] {
-      outcome = run_command(command)
-      expect read_file_bytes("db/1.rows") == before
-      expect outcome == CommandResult { exit_code: 3, stderr: "skyline: db/1.rows is damaged\n" }
-    }
-
-    expect output("db tables") == "harbors (4 rows) name:text fee:number\n"
   })
 }
 

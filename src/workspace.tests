@@ -4,38 +4,35 @@ import server/scenarios {
 }
 import ./helpers { Sample, bytes_of, files_in, output, with_tables }
 import ./model { Trip, crowded_trip, crowded_trip_with_formulas, crowded_trip_with_maybes }
+import ./samples { best_points, pause_points, points, points_csv, query_points }
 import ./search { Strategy }
 
-const points_csv = "x,y\n1,5\n2,4\n9,9\n5,2\n3,3\n4,2\n5,1\n3,3\n"
-const points = Sample { name: "points", columns: "x:number y:number", csv: points_csv }
-const answer = "x,y\n1,5\n2,4\n3,3\n4,2\n5,1\n3,3\n"
-const query = "db query 'select * from points skyline of x min, y min' --window 2"
-
-fn pause() { expect run_command("{query} --max-passes 1").exit_code == 4 }
-
-test "a paused query prints no rows, and resumes after a power cut without its tables"
+test "a paused query prints no rows, and resumes after a power cut without reading its tables"
     with scenarios {
   with_tables([points], () => {
-    expect run_command("{query} --max-passes 1") == CommandResult {
+    expect run_command("{query_points} --max-passes 1") == CommandResult {
       exit_code: 4,
       stderr: "skyline: paused after pass 1, with 5 left to judge. Run it again to resume\n",
     }
 
     power_loss()
     write_file("db/1.rows", "unreadable")
-    resumed = run_command("{query} -v")
-    expect resumed.stdout == answer and resumed.stderr.starts_with("resuming after pass 1\npass 2 ")
+    resumed = run_command("{query_points} -v")
+    expect resumed.stdout == best_points
+      and resumed.stderr.starts_with("resuming after pass 1\npass 2 ")
     expect files_in("db") == ["1.rows", "catalog"]
   })
 }
 
+type Change = added_to | replaced | restored
+
 test "a checkpoint isn't used once its table has changed" with scenarios {
   with_tables([points], () => {
-    pause()
-    match each(0, 1, 2) {
-      0 => _ = output("db load points -", "x,y\n0,0\n")
-      1 => _ = output("db load points - --replace", points_csv.replace("9,9", "0,0"))
-      else => {
+    pause_points()
+    match each(Change.all) {
+      :added_to => _ = output("db load points -", "x,y\n0,0\n")
+      :replaced => _ = output("db load points - --replace", points_csv.replace("9,9", "0,0"))
+      :restored => {
         // Other files are restored over these, and only their checksum differs.
         _ = output("other create points x:number y:number")
         _ = output("other load points -", points_csv.replace("9,9", "0,0"))
@@ -43,7 +40,7 @@ test "a checkpoint isn't used once its table has changed" with scenarios {
       }
     }
 
-    expect output(query) == "x,y\n0,0\n"
+    expect output(query_points) == "x,y\n0,0\n"
   })
 }
 
@@ -66,9 +63,9 @@ test "a paused join starts again once either of its tables has changed" with sce
 
 test "a paused query's work isn't used by another query of the same table" with scenarios {
   with_tables([points], () => {
-    pause()
+    pause_points()
     expect output("db query 'select * from points skyline of x max, y max'") == "x,y\n9,9\n"
-    expect output(query) == answer
+    expect output(query_points) == best_points
   })
 }
 
@@ -83,47 +80,32 @@ test "nor is it used by a query that differs only inside its quotes" with scenar
   })
 }
 
-test "a damaged or missing work file only costs the work" with scenarios {
-  with_tables([points], () => {
-    pause()
-    names = files_in("db/checkpoints")
-    expect names.size == 3
-    path = "db/checkpoints/{names[each(0..3)]}"
-    var contents = bytes_of(path)
-    contents[contents.size - 1] ^= 1
-    if each(true, false) { write_file(path, contents) } else { remove_file(path) }
-
-    resumed = run_command(query)
-    expect resumed.exit_code == 0 and resumed.stdout == answer
-  })
-}
-
 test "whatever fails, no wrong answer is given, and the next run finishes" with scenarios {
   set_time_limit(120s)
-  command = "{query} --strategy {each("auto", "passes")} --buffer 4"
+  command = "{query_points} --strategy {each("auto", "passes")} --buffer 4"
   with_tables([points], () => {
     first = simulate(() => run_command(command))
     expect if first.exit_code == 0 {
-      first.stdout == answer
+      first.stdout == best_points
     } else {
-      answer.starts_with(first.stdout)
+      best_points.starts_with(first.stdout)
     }
 
     // With no message, this also shows that no fault leaves a checkpoint without its files.
-    expect output(command) == answer
+    expect output(command) == best_points
     expect files_in("db/checkpoints").is_empty()
   })
 }
 
 test "two runs of one query both get the answer" with scenarios {
   set_time_limit(120s)
-  with_tables([points], () => check_concurrent(query, query, reads: [query]))
+  with_tables([points], () => check_concurrent(query_points, query_points, reads: [query_points]))
 }
 
 test "clean frees what unfinished work has left, and nothing else" with scenarios {
   with_tables([points], () => {
     expect output("db clean") == "discarded 0 unfinished queries\n"
-    pause()
+    pause_points()
     rows = bytes_of("db/1.rows")
     write_file("db/1.rows", concat([rows, "from a killed load"]))
     write_file("db/2.rows", "from a killed load --replace")
@@ -131,13 +113,13 @@ test "clean frees what unfinished work has left, and nothing else" with scenario
 
     expect output("db clean") == "discarded 1 unfinished query\n"
     expect files_in("db") == ["1.rows", "catalog", "checkpoints/notes.txt"]
-    expect read_file_bytes("db/1.rows") == rows and output(query) == answer
+    expect read_file_bytes("db/1.rows") == rows and output(query_points) == best_points
   })
 }
 
 test "clean leaves a running query alone" with scenarios {
   set_time_limit(120s)
-  with_tables([points], () => check_concurrent(query, "db clean", reads: [query]))
+  with_tables([points], () => check_concurrent(query_points, "db clean", reads: [query_points]))
 }
 
 type Room = Int where 1 <= it <= 3
@@ -172,7 +154,9 @@ test "so can a query with maybes" (seed: u64, runs: Runs) with scenarios {
 
 test "a query gets its answer, whichever of its new files clean is looking at" with scenarios {
   set_time_limit(120s)
-  with_tables([points], () => check_concurrent("{query} --buffer 4", "db clean", reads: [query]))
+  with_tables([points], () => check_concurrent("{query_points} --buffer 4", "db clean", reads: [
+    query_points,
+  ]))
 }
 
 test "clean removes the temporary files of a killed command, and no others" with scenarios {
@@ -182,7 +166,7 @@ test "clean removes the temporary files of a killed command, and no others" with
     write_file("db/tmp-2027-01-08-1", "precious")
     before = files_in("db")
 
-    command = each("db drop points", "{query} --buffer 4")
+    command = each("db drop points", "{query_points} --buffer 4")
     _ = simulate(only: [:crash], () => run_command(command))
     _ = output("db clean")
     expect files_in("db").filter(name => name != "1.rows") == before[1..]
@@ -191,23 +175,9 @@ test "clean removes the temporary files of a killed command, and no others" with
 
 test "clean frees a paused query's space on a full disk" with scenarios {
   with_tables([points], () => {
-    pause()
+    pause_points()
     main_host().edit_disk((edit disk) => { disk.free_bytes = 0 })
     expect output("db clean") == "discarded 1 unfinished query\n"
     expect files_in("db") == ["1.rows", "catalog"]
-  })
-}
-
-test "clean reports a damaged table, and frees all else" with scenarios {
-  with_tables([points], () => {
-    pause()
-    _ = output("db create heights z:number")
-    write_file("db/2.rows", "from a killed load")
-    write_file("db/1.rows", "cut")
-
-    expect run_command("db clean")
-      == CommandResult { exit_code: 3, stderr: "skyline: db/1.rows is damaged\n" }
-    expect files_in("db") == ["1.rows", "2.rows", "catalog"]
-    expect read_file_bytes("db/2.rows")?.size == 0
   })
 }
