@@ -1,9 +1,7 @@
 import server/scenarios { run_command }
-import ./helpers { output, with_tables }
+import ./helpers { Room, output, with_tables }
 import ./model { Trip, crowded_trip, crowded_trip_with_formulas, crowded_trip_with_maybes }
 import ./search { Strategy }
-
-type Room = Int where 1 <= it <= 5
 
 data Tuning { strategy: Strategy, window: Room, buffer: Room, no_prune: Bool }
 

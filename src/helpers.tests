@@ -3,6 +3,12 @@ import io
 import server/scenarios { CommandResult, main_host, read_file_bytes, run_command }
 import ./main
 
+// A generated window or buffer, which is small enough that a test's few rows overflow it.
+pub type Room = Int where 1 <= it <= 8
+
+// This is for tests that show nothing unless a pass leaves rows, so the answer has to overflow it.
+pub type TightWindow = Int where 1 <= it <= 4
+
 // A table, and the CSV that's loaded into it, if any.
 pub data Sample { name: Text, columns: Text, csv: Text? = none }
 

@@ -1,18 +1,11 @@
 import ./choice { Choice }
+import ./grid { Point, choices, unbeaten_positions }
+import ./helpers { TightWindow }
 import ./ranking { Sampler }
 
-type Cost = Int where 0 <= it <= 4
-type SmallCapacity = Int where 1 <= it <= 4
-
 // Returns the positions of the rows that are settled, and how many passes that took.
-fn settle_all(points: [(Cost, Cost)], capacity: Capacity, maybes: [Int] = []) -> (List<Int>, Int) {
-  rows = List.filled_by(points.size, i => Choice {
-    costs: [points[i].0, points[i].1],
-    is_maybe: maybes.has(i),
-    origin: (i, 0),
-    cells: ([], []),
-  })
-
+fn settle_all(points: [Point], capacity: Capacity, maybes: [Int] = []) -> (List<Int>, Int) {
+  rows = choices(points, maybes)
   var sampler = Sampler.new()
   for row in rows { sampler.add(row.costs) }
   ranking = sampler.ranking(2)
@@ -37,14 +30,10 @@ fn settle_all(points: [(Cost, Cost)], capacity: Capacity, maybes: [Int] = []) ->
 }
 
 test "presorted passes settle exactly the unbeaten rows, a full window at a time" (
-  points: List<(Cost, Cost)>,
-  capacity: SmallCapacity,
+  points: List<Point>,
+  capacity: TightWindow,
 ) {
-  expected = List.filled_by(points.size, i => i).filter(i => {
-    (x, y) = points[i]
-    not points.any(other => other.0 <= x and other.1 <= y and other != (x, y))
-  })
-
+  expected = unbeaten_positions(points)
   distinct_count = Set.of(expected.map(i => points[i])).size
   expect settle_all(points, capacity) == (expected, distinct_count.ceil_div(capacity))
 }
@@ -57,16 +46,16 @@ test "a row that comes after one that it beats is reported, even if the window i
 }
 
 test "more ties than the window or the sample holds take one pass" {
-  tie: (Cost, Cost) = (1, 1)
+  tie: Point = (1, 1)
   expect settle_all(List.filled(300, tie), 1) == (List.filled_by(300, i => i), 1)
 }
 
 test "ties take one place in the window for the maybes, and one for the rest" {
-  tie: (Cost, Cost) = (1, 1)
+  tie: Point = (1, 1)
   expect settle_all(List.filled(6, tie), 2, maybes: [0, 2, 4]) == ([0, 1, 2, 3, 4, 5], 1)
 }
 
 test "a settled maybe only knocks out maybes" {
-  points: List<(Cost, Cost)> = [(1, 1), (2, 2), (2, 2), (3, 3)]
+  points: List<Point> = [(1, 1), (2, 2), (2, 2), (3, 3)]
   expect settle_all(points, each(1, 2), maybes: [0, 1]).0 == [0, 2]
 }

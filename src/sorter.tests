@@ -1,6 +1,7 @@
 import io
 import system { FakeDisk }
 import ./choice { Capacity }
+import ./helpers { Room }
 
 with Fs, Disk, FileInfo, FileControl = FakeDisk.new()
 
@@ -17,9 +18,7 @@ fn sorted_on_disk(numbers: [Int], capacity: Capacity) -> List<Int> {
   sorted
 }
 
-type SmallCapacity = Int where 1 <= it <= 5
-
-test "it agrees with a sort in memory" (numbers: List<Int>, capacity: SmallCapacity) {
+test "it agrees with a sort in memory" (numbers: List<Int>, capacity: Room) {
   expect sorted_on_disk(numbers, capacity) == numbers.sorted()
 }
 

@@ -3,7 +3,7 @@ import system { FakeDisk }
 import tasks
 import server/scenarios { run_command }
 import ./choice { Choice }
-import ./helpers { output, refusal, with_tables }
+import ./helpers { Room, output, refusal, with_tables }
 import ./samples { archipelago, best_berths, cheap_and_near, tied_moorings }
 import ./model { Berth, Trip, crowded_trip, crowded_trip_with_formulas, crowded_trip_with_maybes }
 import ./store
@@ -97,8 +97,6 @@ fn expected_reason(trip: Trip, berths: [Berth], unbeaten: [Berth], berth: Berth)
   winner = rivals.first_where(other => trip.prefers(other, berth)) else panic("it has a winner")
   "beaten by {described(trip, berths, winner)}"
 }
-
-type Room = Int where 1 <= it <= 8
 
 fn check_against_model(trip: Trip, room: Room) {
   (berths, unbeaten) = (trip.berths(), trip.unbeaten())

@@ -1,19 +1,9 @@
 import ./choice { Choice }
-
-type Cost = Int where 0 <= it <= 4
-type SmallCapacity = Int where 1 <= it <= 4
-
-fn choices(points: [(Cost, Cost)], maybes: [Int]) -> List<Choice> {
-  List.filled_by(points.size, i => Choice {
-    origin: (i, 0),
-    costs: [points[i].0, points[i].1],
-    is_maybe: maybes.has(i),
-    cells: ([], []),
-  })
-}
+import ./grid { Point, choices, unbeaten_positions }
+import ./helpers { TightWindow }
 
 // Returns the positions of the rows that are settled, once a pass leaves nothing.
-fn settle_all(points: [(Cost, Cost)], capacity: Capacity, maybes: [Int] = []) -> List<Int> {
+fn settle_all(points: [Point], capacity: Capacity, maybes: [Int] = []) -> List<Int> {
   var pending = choices(points, maybes), settled = List<Int>()
   while not pending.is_empty() {
     var window = Window.new(capacity), spilled = List<Choice>()
@@ -34,15 +24,10 @@ test "a row that enters after a spill isn't settled, since a spilled row may bea
 }
 
 test "repeated passes settle exactly the unbeaten rows" (
-  points: List<(Cost, Cost)>,
-  capacity: SmallCapacity,
+  points: List<Point>,
+  capacity: TightWindow,
 ) {
-  expected = List.filled_by(points.size, i => i).filter(i => {
-    (x, y) = points[i]
-    not points.any(other => other.0 <= x and other.1 <= y and other != (x, y))
-  })
-
-  expect settle_all(points, capacity) == expected
+  expect settle_all(points, capacity) == unbeaten_positions(points)
 }
 
 test "a maybe is kept in a tie, can be beaten by any row, and only knocks out maybes" {

@@ -2,7 +2,7 @@ import server/scenarios {
   CommandResult, check_concurrent, main_host, power_loss, read_file_bytes, remove_file, run_command,
   write_file,
 }
-import ./helpers { Sample, bytes_of, files_in, output, with_tables }
+import ./helpers { TightWindow, Sample, bytes_of, files_in, output, with_tables }
 import ./model { Trip, crowded_trip, crowded_trip_with_formulas, crowded_trip_with_maybes }
 import ./samples { best_points, pause_points, points, points_csv, query_points }
 import ./search { Strategy }
@@ -122,8 +122,7 @@ test "clean leaves a running query alone" with scenarios {
   with_tables([points], () => check_concurrent(query_points, "db clean", reads: [query_points]))
 }
 
-type Room = Int where 1 <= it <= 3
-type Runs = List<(Strategy, Room)> where it.size <= 5
+type Runs = List<(Strategy, TightWindow)> where it.size <= 5
 
 fn check_with_pauses(trip: Trip, runs: Runs) {
   with_tables([], () => {
