@@ -88,7 +88,7 @@ fn on_paper(count: Integer, places: Int) -> Ordinal? {
   number.ordinal("{count.sign() * (kept + carry)}e{digits.size - 17 - places}")
 }
 
-test "each result is the exact one, rounded once" (seed: u64, places: Places) {
+test "each result of arithmetic is the exact one, rounded once" (seed: u64, places: Places) {
   var rng = random.new(seed)
   for exponent in -50..=50 {
     other = if rng.below(2) == 0 { rng.below(101) - 50 } else { exponent - rng.below(21) }

@@ -120,7 +120,7 @@ test "select * prints the names last, in order, whichever tables they read" with
   })
 }
 
-test "no word is reserved" with scenarios {
+test "let, where and the names of functions can all name columns" with scenarios {
   with_tables(empty, () => {
     _ = output("db create let let:number abs:number")
     _ = output("db load let -", "let,abs\n1,-2\n3,4\n")

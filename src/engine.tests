@@ -41,7 +41,8 @@ fn methods(options: Str, is_trade_off: Bool) -> List<Text> {
   log.lines().filter_map(line => line.cut('(').1.map(rest => Text(rest.cut(')').0)))
 }
 
-test "it presorts only when a pass leaves most of its rows, unless it's told which" with scenarios {
+test "a query presorts only when a pass leaves most of its rows, unless it's given a strategy"
+    with scenarios {
   with_tables([], () => {
     _ = output("db create points x:number y:number")
     expect methods("--window 3", is_trade_off: true) == ["window", "presort", "sorted"]

@@ -108,7 +108,7 @@ test "blank text makes a maybe, and its conditions are quoted as they're written
   })
 }
 
-test "the last column is always headed check" with scenarios {
+test "with maybes, the last column is always headed check" with scenarios {
   with_tables(uncharted, () => {
     expect output("db query 'select * from harbors let check = 1 skyline of fee min with maybes'")
       == "id,name,fee,distance,check,check\n6,Möja,250,33,1,\n"

@@ -12,13 +12,13 @@ test "numbers are in order" {
   for i in 1..rising.size { expect known(rising[i - 1]) < known(rising[i]) }
 }
 
-test "spelling doesn't matter" {
+test "a number's spelling doesn't change its value" {
   expect known(each("2.50", "+2.5", "002.5", "25e-1", ".25E1", "2.5000000000000000000000"))
     == known("2.5")
   expect known(each("-0", "0.000", "0e999")) == 0
 }
 
-test "nothing is rounded or guessed" {
+test "text that isn't an exact number is refused, and never rounded or guessed" {
   expect ordinal(each("", " 1", "1,5", "-", ".", "NaN", "inf", "1 m", "0x10")) is none
   expect ordinal(each("100000000000000001", "1e51", "9e-51", "1e99999999999999999999")) is none
 }
@@ -98,7 +98,7 @@ test "a number is printed plainly, and reads back as itself" (value: Ordinal) {
   check_printing(value)
 }
 
-test "so are the ends of every exponent" {
+test "the ends of every exponent are printed plainly, and read back as themselves" {
   for exponent in -50..=50 {
     for digits in ["1", "-1", "1.0000000000000001", "9.9999999999999999", "-9.9999999999999999"] {
       check_printing(known("{digits}e{exponent}"))

@@ -7,7 +7,7 @@ import ./schema { Refused }
 
 fn bare(column: Str) -> Name { Name { table_name: none, column } }
 
-test "a query with every part" {
+test "a query with every part is read" {
   parsed = parse("""
     SELECT name, m.läge FROM h JOIN m ON h.id = harbor and a=b
     where depth>=-2.5 and 'Ann''s' != name

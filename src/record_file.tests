@@ -5,7 +5,7 @@ import ./store { Row }
 
 with Fs, Disk, FileInfo, FileControl = FakeDisk.new()
 
-test "a value reads back, and a missing file is none" (row: Row) {
+test "a record reads back, and a missing one is none" (row: Row) {
   expect load<Row>(here(), "record") is none
   save(here(), "record", row)
   expect load<Row>(here(), "record") == row

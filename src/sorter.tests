@@ -18,7 +18,7 @@ fn sorted_on_disk(numbers: [Int], capacity: Capacity) -> List<Int> {
   sorted
 }
 
-test "it agrees with a sort in memory" (numbers: List<Int>, capacity: Room) {
+test "a sort on disk agrees with a sort in memory" (numbers: List<Int>, capacity: Room) {
   expect sorted_on_disk(numbers, capacity) == numbers.sorted()
 }
 

@@ -69,7 +69,7 @@ test "a paused query's work isn't used by another query of the same table" with 
   })
 }
 
-test "nor is it used by a query that differs only inside its quotes" with scenarios {
+test "a paused query's work isn't used by one that differs only inside its quotes" with scenarios {
   with_tables([points], () => {
     _ = output("db create bays name:text x:number")
     _ = output("db load bays -", "name,x\na b,1\na b,2\nA b,3\na  b,3\n")
@@ -143,11 +143,13 @@ test "a query can change its settings at every checkpoint" (seed: u64, runs: Run
   check_with_pauses(crowded_trip(seed), runs)
 }
 
-test "so can a query with formulas" (seed: u64, runs: Runs) with scenarios {
+test "a query with formulas can change its settings at every checkpoint" (seed: u64, runs: Runs)
+    with scenarios {
   check_with_pauses(crowded_trip_with_formulas(seed), runs)
 }
 
-test "so can a query with maybes" (seed: u64, runs: Runs) with scenarios {
+test "a query with maybes can change its settings at every checkpoint" (seed: u64, runs: Runs)
+    with scenarios {
   check_with_pauses(crowded_trip_with_maybes(seed), runs)
 }
 
