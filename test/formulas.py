@@ -3,12 +3,11 @@
 `let` gives the same values and the same choices."""
 import decimal
 import math
-import os
 import random
-import subprocess
 from decimal import Decimal
 
-PROGRAM = os.environ["PROGRAM"]
+from program import run
+
 HARBORS, MOORINGS = 4_000, 40_000
 UNKNOWN = Decimal("NaN")
 decimal.setcontext(decimal.Context(prec=17, rounding=decimal.ROUND_HALF_UP, traps=[]))
@@ -17,10 +16,6 @@ NAMES = "m,away,enough,third,cost,ratio"
 SOURCE = """harbors join moorings on id = harbor
             let away = distance(59.3, 18.85, lat, lon), cost = fee + per_meter * 1.1,
                 enough = least(depth, 2.5), ratio = cost / depth - away, third = round(per_meter / 3, 1)"""
-
-
-def run(*arguments, stdin=""):
-    return subprocess.run([PROGRAM, "db", *arguments], input=stdin, text=True, check=True, stdout=subprocess.PIPE).stdout
 
 
 def cell(value):

@@ -5,18 +5,11 @@ import random
 import signal
 import subprocess
 
-PROGRAM = os.environ["PROGRAM"]
+from program import run, start
+
 HARBORS, MOORINGS, LOADS = 50_000, 400_000, 4
 QUERY = """select id, mooring from harbors join moorings on id = harbor where depth >= 200
            skyline of fee min, distance min, depth max, shelter max"""
-
-
-def run(*arguments):
-    return subprocess.run([PROGRAM, "db", *arguments], check=True, stdout=subprocess.PIPE).stdout
-
-
-def start(*arguments, **options):
-    return subprocess.Popen([PROGRAM, "db", *arguments], **options)
 
 
 def write_csv(path, header, rows):
@@ -36,7 +29,7 @@ def unbeaten(choices):
 
 
 def pairs(printed):
-    return sorted(tuple(map(int, line.split(b","))) for line in printed.splitlines()[1:])
+    return sorted(tuple(map(int, line.split(","))) for line in printed.splitlines()[1:])
 
 
 rng = random.Random(1)
@@ -58,19 +51,19 @@ for part in range(LOADS):
     write_csv(f"{part}.csv", "mooring,harbor,depth,shelter", moorings[part::LOADS])
 loads = [start("load", "moorings", f"{part}.csv") for part in range(LOADS)]
 assert [load.wait() for load in loads] == [0] * LOADS
-assert f"moorings ({MOORINGS:,} rows)".encode() in run("tables")
+assert f"moorings ({MOORINGS:,} rows)" in run("tables")
 
 # Runs of one query take turns, and every way of running it prints the same.
 ways = [[], ["--strategy=presort", "--window=50"], ["--strategy=passes", "--window=20"], ["--no-prune", "--buffer=999"]]
 queries = [start("query", QUERY, *way, stdout=subprocess.PIPE) for way in ways]
-answers = [query.communicate()[0] for query in queries]
+answers = [query.communicate()[0].decode() for query in queries]
 assert [query.returncode for query in queries] == [0] * len(ways)
 assert pairs(answers[0]) == expected and len(set(answers)) == 1
 
 # Every pair gets a reason, and the unbeaten ones are the answer.
 reasons = run("why", QUERY, "id >= 0").splitlines()
 assert len(reasons) == MOORINGS
-assert sum(reason.endswith(b": unbeaten") for reason in reasons) == len(expected)
+assert sum(reason.endswith(": unbeaten") for reason in reasons) == len(expected)
 assert len(expected) > 100
 
 # A query that's killed in its third pass or later resumes. It has over a hundred passes to make, and
@@ -81,9 +74,10 @@ doomed.send_signal(signal.SIGSTOP)
 cleaned = run("clean")
 doomed.kill()
 doomed.wait()
-assert cleaned == b"discarded 0 unfinished queries\n", "it was still running"
-resumed = subprocess.run([PROGRAM, "db", "query", QUERY, "-v"], check=True, capture_output=True)
-assert resumed.stderr.startswith(b"resuming after pass ") and resumed.stdout == answers[0]
+assert cleaned == "discarded 0 unfinished queries\n", "it was still running"
+resumed = start("query", QUERY, "-v", stdout=subprocess.PIPE, stderr=subprocess.PIPE)
+printed, log = resumed.communicate()
+assert resumed.returncode == 0 and log.startswith(b"resuming after pass ") and printed.decode() == answers[0]
 assert os.listdir("db/checkpoints") == []
 
 # Some depths are uncharted. The best of those are added to the answer, and take nothing from it.
@@ -100,11 +94,11 @@ listed = [f"{harbor},{mooring}," for harbor, mooring in best]
 listed += [f"{harbor},{mooring},depth >= 200" for harbor, mooring in best_of_all if mooring >= MOORINGS]
 assert len(listed) > len(best) and not set(best) <= set(best_of_all), "a maybe should beat a suitable choice"
 for way in ways:
-    assert sorted(run("query", f"{UNMEASURED} with maybes", *way).decode().splitlines()[1:]) == sorted(listed), way
+    assert sorted(run("query", f"{UNMEASURED} with maybes", *way).splitlines()[1:]) == sorted(listed), way
 
 # Far more exact ties than the window holds are all kept.
 write_csv("ties.csv", "n,fee", ((i, 300) for i in range(200_000)))
 run("create", "ties", "n:number", "fee:number")
 run("load", "ties", "ties.csv")
-with open("ties.csv", "rb") as ties:
+with open("ties.csv") as ties:
     assert run("query", "select * from ties skyline of fee min", "--window=10") == ties.read()

@@ -1,18 +1,16 @@
 #!/usr/bin/env python3
 """Checks that `why` takes about as long as its query, however the choices tie."""
 import functools
-import os
 import random
 import resource
-import subprocess
 
-PROGRAM = os.environ["PROGRAM"]
+from program import run
 
 
-def timed(*arguments, **options):
+def timed(*arguments):
     """Returns what a command prints, and its CPU time, which a busy machine changes little."""
     before = resource.getrusage(resource.RUSAGE_CHILDREN).ru_utime
-    printed = subprocess.run([PROGRAM, "db", *arguments], check=True, stdout=subprocess.PIPE, text=True, **options).stdout
+    printed = run(*arguments)
     return printed.splitlines(), resource.getrusage(resource.RUSAGE_CHILDREN).ru_utime - before
 
 
@@ -41,14 +39,14 @@ def reasons(harbors, least_fee):
 def check(name, harbors, least_fee, *options, measures="fee min, shelter max"):
     query = f"select id from harbors where depth >= 2 skyline of {measures} with maybes"
     rows = "".join(f"{i},{fee},{shelter},{depth}\n" for i, (fee, shelter, depth) in enumerate(harbors, 1))
-    timed("load", "harbors", "-", "--replace", input="id,fee,shelter,depth\n" + rows)
+    run("load", "harbors", "-", "--replace", stdin="id,fee,shelter,depth\n" + rows)
     _, query_time = timed("query", query, *options)
     lines, why_time = timed("why", query, f"fee >= {least_fee}", *options)
     assert lines == reasons(harbors, least_fee), name
     assert why_time < 6 * query_time + 1, f"{name}: why took {why_time:.1f} s, and the query {query_time:.1f} s"
 
 
-timed("create", "harbors", "id:number", "fee:number", "shelter:number", "depth:number")
+run("create", "harbors", "id:number", "fee:number", "shelter:number", "depth:number")
 
 # Shuffled ties at a few points, with and without maybes, and many choices that only the last beats.
 rng = random.Random(1)
