@@ -1,7 +1,7 @@
 // Worked examples, run through the real main on a simulated machine.
-import server/scenarios { CommandResult, read_file_bytes, run_command, write_file }
-import ./helpers { bytes_of, files_in, output, refusal, with_tables }
-import ./samples { archipelago, best_berths, cheap_and_near, harbors }
+import server/scenarios { run_command, write_file }
+import ./helpers { Sample, files_in, output, refusal, with_tables }
+import ./samples { archipelago, cheap_and_near }
 
 test "the unbeaten rows are printed as they were loaded, with their ties" with scenarios {
   with_tables(archipelago, () => {
@@ -48,5 +48,49 @@ test "a bad query is refused" with scenarios {
       "db query 'select * from harbors join harbors on id = id skyline of fee min'"
     ) == refusal("a table can't be joined to itself")
     expect run_command("db query {cheap_and_near} --window 0").exit_code == 2
+  })
+}
+
+test "a table is loaded, kept through a refused load, queried in two runs, and dropped"
+    with scenarios {
+  query = "db query 'select * from harbors skyline of fee min, distance min'"
+  with_tables([Sample { name: "harbors", columns: "name:text fee:number distance:number" }], () => {
+    write_file(
+      "harbors.csv",
+      """
+        distance,name,fee
+        14,Grinda,400
+        26,Möja,250
+        30,Sandhamn,550
+        26,"Utö, norra",250.0
+        9,Vaxholm,450
+        5,Rödlöga,
+
+        """,
+    )
+    expect output("db load harbors harbors.csv") == ""
+    expect run_command(
+      "db load harbors - --replace",
+      input: "name,fee,distance\nNämdö,100,1\nFinnhamn,free,25\n",
+    ) == refusal("line 3: fee has to be a number of up to 17 digits, such as 2.5, not 'free'")
+    expect output("db tables") == "harbors (6 rows) name:text fee:number distance:number\n"
+
+    paused = run_command("{query} --window 1 --max-passes 1")
+    expect paused.exit_code == 4 and paused.stdout == "" and paused.stderr.contains("paused")
+
+    resumed = run_command("{query} --strategy presort -v")
+    expect resumed.exit_code == 0 and resumed.stderr.starts_with("resuming after pass 1\n")
+    expect resumed.stdout == """
+      name,fee,distance
+      Grinda,400,14
+      Möja,250,26
+      "Utö, norra",250.0,26
+      Vaxholm,450,9
+      Rödlöga,,5
+
+      """
+
+    expect output("db drop harbors") == ""
+    expect run_command(query) == refusal("there's no table called harbors")
   })
 }

@@ -1,9 +1,9 @@
 import file_details
 import server/scenarios {
-  CommandResult, check_all_or_nothing, check_concurrent, main_host, read_file, read_file_bytes,
-  remove_file, run_command, write_file,
+  check_all_or_nothing, check_concurrent, main_host, read_file, read_file_bytes, run_command,
+  write_file,
 }
-import ./helpers { Sample, bytes_of, files_in, output, refusal, with_tables }
+import ./helpers { Sample, files_in, output, refusal, with_tables }
 
 // Runs a test's commands on a machine that has a database with one table.
 fn with_table(scene: fn()) {

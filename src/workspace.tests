@@ -1,8 +1,7 @@
 import server/scenarios {
-  CommandResult, check_concurrent, main_host, power_loss, read_file_bytes, remove_file, run_command,
-  write_file,
+  CommandResult, check_concurrent, main_host, power_loss, read_file_bytes, run_command, write_file,
 }
-import ./helpers { TightWindow, Sample, bytes_of, files_in, output, with_tables }
+import ./helpers { TightWindow, bytes_of, files_in, output, with_tables }
 import ./model { Trip, crowded_trip, crowded_trip_with_formulas, crowded_trip_with_maybes }
 import ./samples { best_points, pause_points, points, points_csv, query_points }
 import ./search { Strategy }
