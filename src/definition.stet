@@ -3,9 +3,10 @@
 // Each value is added to its choice as a cell, in the form that's printed. From then on nothing can
 // tell it from a cell that was loaded, so a choice is judged on just what the user sees.
 import ./choice { Choice }
+import ./condition { Term }
+import ./field { Field, Side }
 import ./formula { Step }
 import ./number { Ordinal }
-import ./plan { Field, Side, Term }
 import ./suitability { filled_cell, number_in }
 
 pub type Definition { pub readonly field: Field, value: Value }

@@ -1,7 +1,7 @@
 // Some of a row's values as bytes, which are the same for two rows just when their values are.
 // A blank counts as a value of its own here.
 import ./choice { Choice }
-import ./plan { Field }
+import ./field { Field }
 import ./suitability { filled_cell, is_alike, is_same_value, number_in }
 
 const text_start: u8 = 0xff           // UTF-8 never has this byte.

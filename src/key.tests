@@ -1,5 +1,5 @@
 import ./choice { Choice }
-import ./plan { Field }
+import ./field { Field }
 import ./schema { Kind }
 
 fn encoded(kind: Kind, cells: [Text]) -> List<u8> {

@@ -4,6 +4,7 @@ import csv
 import io
 import system
 import ./choice { Capacity }
+import ./condition { failed_conditions }
 import ./csv_input
 import ./engine
 import ./row_file { Damaged }
@@ -127,7 +128,10 @@ fn print_answer(opened: Search) {
     add(writer.take_text())
     answer.each(row => {
       for field in plan.selected { writer.write_cell(field.cell(row)) }
-      if plan.with_maybes { writer.write_cell(plan.failed_conditions(row).join(" and ")) }
+      if plan.with_maybes {
+        writer.write_cell(failed_conditions(row, plan.conditions).join(" and "))
+      }
+
       add(writer.take_text())
     })
   })

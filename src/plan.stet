@@ -1,37 +1,12 @@
 // A query whose names have been looked up and whose types have been checked.
-import ./choice { Choice }
+import ./condition { Condition, Term }
 import ./definition { Definition, are_in_order }
-import ./number { Ordinal }
-import ./query { Comparison, Goal, Name, Query }
-import ./schema { Kind, Refused }
+import ./field { Field, Side, TableSide }
+import ./measure { Measure }
+import ./query { Name, Query }
+import ./schema { Refused }
 import ./store { Table }
-import ./suitability {
-  cost_in, has_both_sides, is_let_in, meets, meets_all, mentions, mentions_side,
-}
-
-// Which table a value comes from. Only a formula's can come from both.
-pub type Side = left | right | both
-pub type TableSide = Side where it is not :both
-
-pub fn Side.other(self) -> TableSide {
-  require self is not :both
-
-  if self is :left { :right } else { :left }
-}
-
-// The row that a value is kept with.
-pub fn Side.keeper(self) -> TableSide {
-  if self is :left { :left } else { :right }
-}
-
-pub data Field { side: Side, position: Int, kind: Kind, label: Text }
-pub data Measure { field: Field, goal: Goal }
-
-pub data Condition { first: Term, comparison: Comparison, second: Term, shown: Text }
-  where first.kind() == second.kind()
-
-// A number is unknown if it's the name of a formula such as `1 / 0`.
-pub type Term = field(Field) | number(Ordinal?) | text(Text)
+import ./number
 
 pub data Plan {
   tables: List<Table>,  // The left table, and then the right one if there's a join.
@@ -250,148 +225,4 @@ fn bind_term(scope: Scope, operand: query.Operand) -> Term {
 
 fn mixed_kinds(written: Str) -> Refused {
   Refused { message: "{written} compares text with a number" }
-}
-
-pub fn Term.kind(self) -> Kind {
-  match self {
-    :field(field) => field.kind
-    :number(_) => :number
-    :text(_) => :text
-  }
-}
-
-pub fn Field.cell(self, row: Choice) -> Str {
-  from row
-
-  if @side is :left { row.cells.0[@position] } else { row.cells.1[@position] }
-}
-
-// Returns none if the cell is blank.
-pub fn Field.ordinal(self, row: Choice) -> Ordinal? {
-  cell = @cell(row)
-  if cell.is_empty() { return none }
-  number.ordinal(cell) else panic("numbers are checked when they're loaded or worked out")
-}
-
-pub fn Measure.cost(self, row: Choice) -> Int {
-  claim result == cost_in(row, self)
-
-  cost_of(@field.ordinal(row), @goal)
-}
-
-fn cost_of(value: Ordinal?, goal: Goal) -> Int {
-  known = value else return Int.max_value()
-  if goal is :min { known } else { -known }
-}
-
-// Whichever way a measure points, its better value costs less, and an unknown one costs most.
-pub proof fn better_costs_less(low: Ordinal, high: Ordinal, goal: Goal) {
-  claim (cost_of(low, :min) < cost_of(high, :min)) == (low < high)
-  claim (cost_of(high, :max) < cost_of(low, :max)) == (low < high)
-  claim cost_of(low, goal) < cost_of(none, goal)
-}
-
-pub fn Condition.fields_on(self, side: Side) -> List<Field> {
-  claim every field: Field {
-    result.has(field) == (field.side == side and mentions(self, field))
-  }
-
-  [@first, @second].filter_map(term => if term is :field(field) and field.side == side {
-    field
-  } else {
-    none
-  })
-}
-
-pub fn Condition.reads(self, side: Side) -> Bool {
-  claim result == mentions_side(self, side)
-
-  not @fields_on(side).is_empty() or not @fields_on(:both).is_empty()
-}
-
-// A blank cell fails every condition.
-pub fn Condition.holds(self, row: Choice) -> Bool {
-  claim result == meets(row, self)
-
-  if @first.kind() is :number {
-    compare(
-      @first.known_ordinal(row) else return false,
-      @comparison,
-      @second.known_ordinal(row) else return false,
-    )
-  } else {
-    compare(
-      @first.known_text(row) else return false,
-      @comparison,
-      @second.known_text(row) else return false,
-    )
-  }
-}
-
-fn Condition.has_unknown(self, row: Choice) -> Bool {
-  claim result == not has_both_sides(row, self)
-
-  if @first.kind() is :number {
-    @first.known_ordinal(row) is none or @second.known_ordinal(row) is none
-  } else {
-    @first.known_text(row) is none or @second.known_text(row) is none
-  }
-}
-
-pub type Fit = suitable | maybe | ruled_out
-
-pub inline fn fit_of(row: Choice, conditions: [Condition], with_maybes: Bool) -> Fit {
-  claim (result is :suitable) == meets_all(row, conditions)
-  claim (result is not :ruled_out) == is_let_in(row, conditions, with_maybes)
-
-  // No maybe comes unasked, and none is already known to be unsuitable.
-  claim if result is :maybe {
-    with_maybes and every condition in conditions {
-      if has_both_sides(row, condition) { meets(row, condition) }
-    }
-  }
-
-  var fit = Fit.suitable
-  for condition in conditions {
-    if condition.holds(row) { continue }
-    if not (with_maybes and condition.has_unknown(row)) { return :ruled_out }
-    fit = :maybe
-  }
-
-  fit
-}
-
-// The conditions that the row fails, as `check` and `why` show them.
-pub fn Plan.failed_conditions(self, row: Choice) -> List<Text> {
-  claim result.is_empty() == meets_all(row, @conditions)
-  claim result == @conditions.filter(each => not meets(row, each)).map(each => each.shown)
-
-  @conditions.filter(each => not each.holds(row)).map(each => each.shown)
-}
-
-pub fn Term.known_ordinal(self, row: Choice) -> Ordinal? {
-  match self {
-    :field(field) => try field.ordinal(row)
-    :number(ordinal) => ordinal
-    :text(_) => panic("text is refused wherever a number is needed")
-  }
-}
-
-fn Term.known_text(self, row: Choice) -> Str? {
-  match self {
-    :field(field) => if field.cell(row).is_empty() { none } else { field.cell(row) }
-    :text(text) => text
-    :number(_) => panic("both sides of a condition are of one kind")
-  }
-}
-
-fn compare<T: Ordered + Equal>(first: T, comparison: Comparison, second: T) -> Bool {
-  match comparison {
-    :equal => first == second
-    :unequal => first != second
-    :at_most => first <= second
-    :at_least => first >= second
-    :less => first < second
-    :greater => first > second
-  }
 }

@@ -1,4 +1,3 @@
-import ./choice { Choice }
 import ./query
 import ./row_file { Extent }
 import ./schema { Refused }
@@ -8,7 +7,7 @@ fn declared(name: Str, columns: [Text]) -> Table {
   Table { name, columns: schema.parse_columns(columns), file_number: 1, extent: Extent {} }
 }
 
-fn joined_plan(selected: Str, rest: Str) -> Plan {
+pub fn joined_plan(selected: Str, rest: Str) -> Plan {
   tables = [
     declared("h", ["id:number", "name:text", "fee:number"]),
     declared("m", ["harbor:number", "name:text", "depth:number"]),
@@ -36,26 +35,4 @@ test complaint {
   "*", "id = harbor skyline of h.name min"                => "h.name is text, so it can't be a measure"
   "*", "id = harbor where fee < '3' skyline of fee min"   => "fee < '3' compares text with a number"
   "*", "id = harbor where fee < 1.2.3 skyline of fee min" => "1.2.3 isn't a number of up to 17 digits, such as 2.5"
-}
-
-fn holds(condition: Str) -> Bool {
-  row = Choice { origin: (1, 1), costs: [], cells: (["1", "Utö", "10"], ["1", "", ""]) }
-  joined_plan("*", "id = harbor where {condition} skyline of fee min").conditions[0].holds(row)
-}
-
-test holds {
-  "fee > 9"         => true
-  "fee > 10"        => false
-  "fee >= 10.0"     => true
-  "fee <= 10"       => true
-  "10 < fee"        => false
-  "harbor < fee"    => true
-  "h.name = 'Utö'"  => true
-  "h.name != 'Utö'" => false
-  "h.name = 'Utö '" => false
-  "h.name = 'utö'"  => false
-  "depth != 1"      => false
-  "depth = depth"   => false
-  "m.name != 'x'"   => false
-  "'x' != m.name"   => false
 }

@@ -2,9 +2,12 @@
 part proofs/screen
 
 import ./choice { Choice }
+import ./condition { Condition, Fit, Term, fit_of }
+import ./field { Field, Side, TableSide }
 import ./join { Half }
 import ./key
-import ./plan { Condition, Field, Fit, Measure, Plan, Side, TableSide, Term, fit_of }
+import ./measure { Measure }
+import ./plan { Plan }
 import ./suitability {
   cost_in, filled_cell, gets_past, is_alike, is_candidate, is_joined, is_let_in, is_same_value,
   mentions, mentions_side,

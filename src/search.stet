@@ -2,7 +2,8 @@
 import io
 import system
 import ./choice { Capacity }
-import ./plan { Condition, Plan }
+import ./condition { Condition }
+import ./plan { Plan }
 import ./query
 import ./row_file { RowFile }
 import ./store

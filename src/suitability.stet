@@ -1,8 +1,11 @@
 // What it means for a choice to meet a hard condition, and what it costs on a measure. Only claims
 // use this, and it shares nothing with the code that works those out but `number.ordinal`.
 import ./choice { Choice }
+import ./condition { Condition, Term }
+import ./field { Field, Side }
+import ./measure { Measure }
 import ./number
-import ./plan { Condition, Field, Measure, Plan, Side, Term }
+import ./plan { Plan }
 import ./query { Comparison }
 
 // A pair of rows can be in the answer to a join just when this is true.

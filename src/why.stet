@@ -5,9 +5,11 @@
 import printf
 import ./candidates
 import ./choice { Choice, Standing, knocks_out }
+import ./condition { failed_conditions, fit_of }
 import ./engine
 import ./finder { Finder, was_read }
-import ./plan { Measure, Plan, fit_of }
+import ./measure { Measure }
+import ./plan { Plan }
 import ./query
 import ./rivals { first_of_each_tie, winners_over }
 import ./row_file { Reader, RowFile }
@@ -148,8 +150,9 @@ fn verdict(plan: Plan, inquiry: Inquiry, winners: Map<Standing, Choice>) -> Text
 
   row = inquiry.row
   match inquiry.outcome {
-    :ruled_out => "ruled out by {plan.failed_conditions(row).join(" and ")}"
-    :in_answer if row.is_maybe => "unbeaten, but check {plan.failed_conditions(row).join(" and ")}"
+    :ruled_out => "ruled out by {failed_conditions(row, plan.conditions).join(" and ")}"
+    :in_answer if row.is_maybe =>
+      "unbeaten, but check {failed_conditions(row, plan.conditions).join(" and ")}"
     :in_answer => "unbeaten"
     :beaten => {
       winner = winners.get(row.standing())

@@ -4,8 +4,8 @@ import tasks
 import server/scenarios { run_command }
 import ./choice { Choice }
 import ./helpers { Room, output, refusal, with_tables }
-import ./samples { archipelago, best_berths, cheap_and_near, tied_moorings }
 import ./model { Berth, Trip, crowded_trip, crowded_trip_with_formulas, crowded_trip_with_maybes }
+import ./samples { archipelago, best_berths, cheap_and_near, tied_moorings }
 import ./store
 
 test "why names what ruled out or beat a choice, even a pruned one" with scenarios {
