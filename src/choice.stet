@@ -5,8 +5,8 @@ import ./dominance { beats, dominates, is_no_worse }
 // A choice has a row from the query's left table, its right table or both. Each pair below has 0 or
 // [] for a table that it has no row from. Choices sort by their costs.
 //
-// A row's stored cells are followed by those that the query works out from it. Any that are worked
-// out from both rows go with the right one's, since a third list would slow down every query.
+// A row's stored cells are followed by those that the query works out from it. `Side.keeper` says
+// which row has those that are worked out from both.
 pub data Choice {
   costs: List<Int>,        // The left table's measures, then the right's, and then the pair's.
   is_maybe: Bool = false,  // It fails a condition, but only for want of a value.

@@ -4,7 +4,7 @@
 // tell it from a cell that was loaded, so a choice is judged on just what the user sees.
 import ./choice { Choice }
 import ./condition { Term }
-import ./field { Field, Side }
+import ./field { Field, Side, cells_for }
 import ./formula { Step }
 import ./number { Ordinal }
 import ./suitability { filled_cell, number_in }
@@ -108,7 +108,7 @@ fn put(field: Field, take cell: Text, edit row: Choice) {
 
   claim (filled_cell(row, field) else "") == old cell
 
-  edit cells = if field.side is :left { row.cells.0 } else { row.cells.1 }
+  edit cells = cells_for(edit row, field.side)
   cells.grow_to(field.position + 1, "")
   cells[field.position] = cell
 }

@@ -13,9 +13,15 @@ pub fn Side.other(self) -> TableSide {
   if self is :left { :right } else { :left }
 }
 
-// The row that a value is kept with.
+// The row that a value is kept with. One from both tables goes with the right row, since a third
+// list of cells in each choice would slow down every query.
 pub fn Side.keeper(self) -> TableSide {
   if self is :left { :left } else { :right }
+}
+
+// The cells that this side's values are among.
+pub fn cells_for(row: Choice, side: Side) -> edit List<Text> {
+  if side.keeper() is :left { row.cells.0 } else { row.cells.1 }
 }
 
 pub data Field { side: Side, position: Int, kind: Kind, label: Text }
@@ -23,7 +29,7 @@ pub data Field { side: Side, position: Int, kind: Kind, label: Text }
 pub fn Field.cell(self, row: Choice) -> Str {
   from row
 
-  if @side is :left { row.cells.0[@position] } else { row.cells.1[@position] }
+  cells_for(row, @side)[@position]
 }
 
 // Returns none if the cell is blank.
