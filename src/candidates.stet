@@ -1,11 +1,11 @@
-// Finds the choices that meet a query's hard conditions, and its maybes if it asks for them. Only
-// these are ever compared.
+// Finds the choices that are let in: the suitable ones, which meet a query's hard conditions, and
+// its maybes if it asks for them. Only these are ever compared. `-v` calls them all suitable.
 import ./choice { Choice }
 import ./definition { hides_no_unknown }
 import ./join { Half }
 import ./pruner { Pruner }
 import ./row_file { RowFile }
-import ./screen { PairScreen, Screen, can_prune, costs_on, is_prunable, suits_alone }
+import ./screen { PairScreen, Screen, can_prune, costs_on, is_prunable, is_let_in_alone }
 import ./search { Search }
 import ./sorter
 
@@ -13,30 +13,30 @@ pub fn for_each<E>(search: Search, visit: fn(take Choice) fails E) {
   claim before sorted_halves(_, screen) { screen.plan == search.plan }
 
   if search.files.size == 1 {
-    return each_suitable(search, Screen.new(search.plan, :left), visit)
+    return each_let_in(search, Screen.new(search.plan, :left), visit)
   }
 
   left = sorted_halves(search, Screen.new(search.plan, :left))
   right = sorted_halves(search, Screen.new(search.plan, :right))
   pairs = PairScreen.new(search.plan)
-  var joined_count = 0, suitable_count = 0
+  var joined_count = 0, let_in_count = 0
   join.each_pair(left, right, search.database, search.settings.buffer, pair => {
     joined_count += 1
     var row = pair
     definition.work_out(search.plan.definitions, :both, edit row)
     if pairs.admit(edit row) {
-      suitable_count += 1
+      let_in_count += 1
       visit(row)
     }
   })
 
-  search.note("join: {joined_count} paired, {suitable_count} suitable")
+  search.note("join: {joined_count} paired, {let_in_count} suitable")
 }
 
 // Passes on one table's rows that aren't ruled out by the conditions on that table alone.
-fn each_suitable<E>(search: Search, screen: Screen, visit: fn(take Choice) fails E) {
+fn each_let_in<E>(search: Search, screen: Screen, visit: fn(take Choice) fails E) {
   side = screen.side
-  var read_count = 0, suitable_count = 0
+  var read_count = 0, let_in_count = 0
   search.files[Int(side)].each(stored => {
     read_count += 1
     var row = if side is :left {
@@ -50,25 +50,25 @@ fn each_suitable<E>(search: Search, screen: Screen, visit: fn(take Choice) fails
     if fit is not :ruled_out {
       row.is_maybe = fit is :maybe
       row.costs = screen.costs(row)
-      suitable_count += 1
+      let_in_count += 1
       visit(row)
     }
   })
 
-  search.note("{search.plan.tables[Int(side)].name}: {read_count} read, {suitable_count} suitable")
+  search.note("{search.plan.tables[Int(side)].name}: {read_count} read, {let_in_count} suitable")
 }
 
-// Returns one table's suitable rows, sorted for the join, without those that can be pruned.
+// Returns one table's rows that are let in, sorted for the join, without those that can be pruned.
 fn sorted_halves(search: Search, screen: Screen) -> RowFile<Half> {
   // Conditions come first, so only a row that's let in can be a rival. Its key and compared values
-  // are the screen's, as `a_rival_makes_a_suitable_pair` needs.
+  // are the screen's, as `a_rival_makes_a_candidate` needs.
   claim before sorter.Sorter<Half>.add(_, half) {
-    suits_alone(half.row, screen.plan, screen.side, screen.plan.with_maybes)
+    is_let_in_alone(half.row, screen.plan, screen.side, screen.plan.with_maybes)
       and screen.describes(half)
   }
 
   claim before sorter.Sorter<Half>.add(_, half) {
-    half.row.is_maybe == not suits_alone(half.row, screen.plan, screen.side, with_maybes: false)
+    half.row.is_maybe == not is_let_in_alone(half.row, screen.plan, screen.side, with_maybes: false)
   }
 
   claim before sorter.Sorter<Half>.add(_, half) {
@@ -87,7 +87,7 @@ fn sorted_halves(search: Search, screen: Screen) -> RowFile<Half> {
   }
 
   var sorting = sorter.new<Half>(search.database, search.settings.buffer)
-  each_suitable(search, screen, row => {
+  each_let_in(search, screen, row => {
     if screen.half(row) is some(half) { sorting.add(half) }
   })
 

@@ -5,7 +5,7 @@ import ./definition { hides_no_unknown }
 import ./join
 import ./ranking { Sampler }
 import ./row_file { RowFile, Writer }
-import ./screen { costs_on, suits_together }
+import ./screen { costs_on, is_let_in_together }
 import ./search { Search }
 import ./sieve { Sieve, a_sieve_keeps_every_copy }
 import ./sorter { Sorter }
@@ -109,7 +109,7 @@ fn each_row<E>(search: Search, input: Input, visit: fn(take Choice) fails E) {
     if search.files.size == 1 {
       is_let_in(row, search.plan.conditions, search.plan.with_maybes)
     } else {
-      suits_together(row, search.plan, search.plan.with_maybes)
+      is_let_in_together(row, search.plan, search.plan.with_maybes)
     }
   }
 
@@ -120,7 +120,7 @@ fn each_row<E>(search: Search, input: Input, visit: fn(take Choice) fails E) {
     } else {
       last join.combine returned pair
         and row.is_maybe
-          == (pair.is_maybe or not suits_together(row, search.plan, with_maybes: false))
+          == (pair.is_maybe or not is_let_in_together(row, search.plan, with_maybes: false))
     }
   }
 

@@ -48,14 +48,14 @@ spec fn is_compared(plan: Plan, field: Field) -> Bool {
 }
 
 // The row gets past every condition that can be tested without the other table.
-pub spec fn suits_alone(row: Choice, plan: Plan, side: Side, with_maybes: Bool) -> Bool {
+pub spec fn is_let_in_alone(row: Choice, plan: Plan, side: Side, with_maybes: Bool) -> Bool {
   every condition in plan.conditions {
     mentions_side(condition, other_side(side)) or gets_past(row, condition, with_maybes)
   }
 }
 
 // The pair gets past every condition that compares one table with the other.
-pub spec fn suits_together(pair: Choice, plan: Plan, with_maybes: Bool) -> Bool {
+pub spec fn is_let_in_together(pair: Choice, plan: Plan, with_maybes: Bool) -> Bool {
   every condition in plan.conditions {
     not crosses(condition) or gets_past(pair, condition, with_maybes)
   }
@@ -103,8 +103,8 @@ pub fn can_prune(plan: Plan) -> Bool {
 }
 
 pub fn Screen.fit(self, row: Choice) -> Fit {
-  claim (result is :suitable) == suits_alone(row, @plan, @side, with_maybes: false)
-  claim (result is not :ruled_out) == suits_alone(row, @plan, @side, @plan.with_maybes)
+  claim (result is :suitable) == is_let_in_alone(row, @plan, @side, with_maybes: false)
+  claim (result is not :ruled_out) == is_let_in_alone(row, @plan, @side, @plan.with_maybes)
 
   fit_of(row, @conditions, @with_maybes)
 }
@@ -161,10 +161,10 @@ pub fn PairScreen.new(plan: Plan) -> PairScreen {
 // Returns false if the pair is ruled out. Otherwise it adds what neither half could tell alone.
 pub fn PairScreen.admit(self, edit pair: Choice) -> Bool {
   claim pair.cells == old pair.cells and pair.origin == old pair.origin
-  claim result == suits_together(pair, @plan, @plan.with_maybes)
+  claim result == is_let_in_together(pair, @plan, @plan.with_maybes)
   claim if result { pair.costs == old pair.costs + costs_on(pair, @plan, :both) }
   claim if result {
-    pair.is_maybe == (old pair.is_maybe or not suits_together(pair, @plan, with_maybes: false))
+    pair.is_maybe == (old pair.is_maybe or not is_let_in_together(pair, @plan, with_maybes: false))
   }
 
   fit = fit_of(pair, @conditions, @with_maybes)

@@ -29,9 +29,9 @@ pub proof fn every_condition_is_applied(
   require has_row(plan, pair, :left, left), has_row(plan, pair, :right, right)
 
   claim is_let_in(pair, plan.conditions, with_maybes)
-    == (suits_alone(left, plan, :left, with_maybes)
-      and suits_alone(right, plan, :right, with_maybes)
-      and suits_together(pair, plan, with_maybes))
+    == (is_let_in_alone(left, plan, :left, with_maybes)
+      and is_let_in_alone(right, plan, :right, with_maybes)
+      and is_let_in_together(pair, plan, with_maybes))
 }
 
 // Two halves have the same key just when the query joins their rows.
@@ -59,10 +59,10 @@ pub proof fn a_blank_costs_no_candidate(screen: Screen, row: Choice, pair: Choic
   claim screen.has_values(row)
 }
 
-// No unsuitable pair knocks out a suitable one by way of pruning. Wherever the dropped row would
+// Pruning never trades a pair that's let in for one that isn't. Wherever the dropped row would
 // have made a candidate, the rival that it was dropped for makes one with the same partner.
 // That holds whether or not maybes count, so a suitable pair is never traded for a maybe.
-pub proof fn a_rival_makes_a_suitable_pair(
+pub proof fn a_rival_makes_a_candidate(
   screen: Screen,
   rival: Half,
   dropped: Half,
@@ -72,7 +72,7 @@ pub proof fn a_rival_makes_a_suitable_pair(
 ) {
   require screen.describes(rival),
     screen.describes(dropped),
-    suits_alone(rival.row, screen.plan, screen.side, with_maybes)
+    is_let_in_alone(rival.row, screen.plan, screen.side, with_maybes)
   require is_prunable(screen.plan), rival.key == dropped.key, rival.compared == dropped.compared
   require has_row(screen.plan, lost, screen.side, dropped.row)
   require has_row(screen.plan, swapped, screen.side, rival.row)
