@@ -1,6 +1,6 @@
 // A row that could be in the answer: a row of one table, or a joined pair of rows.
 import bytes { Bytes }
-import ./dominance { beats, dominates, is_no_worse }
+import ./dominance { dominates, has_better_costs, is_no_worse }
 
 // A choice has a row from the query's left table, its right table or both. Each pair below has 0 or
 // [] for a table that it has no row from. Choices sort by their costs.
@@ -29,8 +29,12 @@ pub spec fn knocks_out(winner: Choice, loser: Choice) -> Bool {
 pub inline fn Choice.beats(self, other: Choice) -> Bool {
   claim result == knocks_out(self, other)
 
-  if not beats(@costs, other.costs) { return false }
-  other.is_maybe or not @is_maybe
+  has_better_costs(@costs, other.costs) and may_beat(@is_maybe, other.is_maybe)
+}
+
+// A maybe only beats maybes.
+inline fn may_beat(is_winner_maybe: Bool, is_loser_maybe: Bool) -> Bool {
+  is_loser_maybe or not is_winner_maybe
 }
 
 // All that has to be remembered of a choice to compare others with it.
@@ -45,19 +49,21 @@ pub fn Standing.is_of(self, row: Choice) -> Bool {
   @costs == row.costs and @is_maybe == row.is_maybe
 }
 
-pub inline fn Standing.beats(self, row: Choice) -> Bool {
-  beats(@costs, row.costs) and (row.is_maybe or not @is_maybe)
-}
-
 // Only its standing decides what a choice beats, so this can stand for any choice that has it.
 pub spec fn Standing.as_choice(self) -> Choice {
   Choice { costs: @costs, is_maybe: @is_maybe, origin: (0, 0), cells: ([], []) }
 }
 
+pub inline fn Standing.beats(self, row: Choice) -> Bool {
+  claim result == knocks_out(@as_choice(), row)
+
+  has_better_costs(@costs, row.costs) and may_beat(@is_maybe, row.is_maybe)
+}
+
 pub inline fn Standing.loses_to(self, row: Choice) -> Bool {
   claim result == knocks_out(row, @as_choice())
 
-  beats(row.costs, @costs) and (@is_maybe or not row.is_maybe)
+  has_better_costs(row.costs, @costs) and may_beat(row.is_maybe, @is_maybe)
 }
 
 pub spec fn is_unbeaten(row: Choice, rows: [Choice]) -> Bool {

@@ -1,5 +1,6 @@
-// What it means for one row to beat another. A row's costs have one number for each measure, turned
-// so that lower is always better.
+// What it means for one row's costs to be better than another's. They have one number for each
+// measure, turned so that lower is always better. Whether that beats a choice also depends on
+// maybes, which choice.stet sees to.
 
 pub spec fn is_no_worse(a: [Int], b: [Int]) -> Bool {
   a.size == b.size and every i in 0..a.size { a[i] <= b[i] }
@@ -10,7 +11,7 @@ pub spec fn dominates(a: [Int], b: [Int]) -> Bool {
   is_no_worse(a, b) and any i in 0..a.size { a[i] < b[i] }
 }
 
-pub fn beats(a: [Int], b: [Int]) -> Bool {
+pub fn has_better_costs(a: [Int], b: [Int]) -> Bool {
   require a.size == b.size
   claim result == dominates(a, b)
 
@@ -23,8 +24,8 @@ pub fn beats(a: [Int], b: [Int]) -> Bool {
   is_better
 }
 
-// Whether either beats the other. It has no early exit, which makes it as quick as one `beats`.
-pub fn has_winner(a: [Int], b: [Int]) -> Bool {
+// It has no early exit, which makes it as quick as one `has_better_costs`.
+pub fn either_has_better_costs(a: [Int], b: [Int]) -> Bool {
   require a.size == b.size
   claim result == (dominates(a, b) or dominates(b, a))
 
@@ -50,7 +51,7 @@ pub proof fn winners_inherit(a: [Int], b: [Int], c: [Int]) {
   claim if dominates(a, b) and is_no_worse(b, c) { dominates(a, c) }
 }
 
-test beats {
+test has_better_costs {
   [1, 2], [1, 3] => true
   [1, 3], [1, 2] => false
   [1, 2], [1, 2] => false

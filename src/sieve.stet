@@ -8,7 +8,7 @@ import ./choice {
   Capacity, Choice, Standing, count_in_answer, is_covered, is_unbeaten, keeps_the_answer,
   knocks_out,
 }
-import ./dominance { dominates, has_winner }
+import ./dominance { dominates, either_has_better_costs }
 
 pub type Verdict = beaten | settled | spill | out_of_order
 
@@ -67,7 +67,7 @@ pub fn Sieve.offer(edit self, row: Choice) -> Verdict {
   claim @spilled == if result is :spill { old @spilled + [row] } else { old @spilled }
 
   rival = @held.find_where(held => {
-    has_winner(held.costs, row.costs) and (held.beats(row) or held.loses_to(row))
+    either_has_better_costs(held.costs, row.costs) and (held.beats(row) or held.loses_to(row))
   })
 
   if rival is some(at) and @held[at].loses_to(row) {
