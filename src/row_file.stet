@@ -17,9 +17,16 @@ pub data Extent { rows: Size = 0, bytes: Size = 0, checksum: u64 = 0 }
 
 pub data Damaged { file_name: Text }
 
+// A block of some other file is sound too, so a reader has to know each block's checksum
+// beforehand.
+type Checksums =
+  // Anything may have been copied over a file with a name, so it's first checked whole.
+  | to_be_checked
+  | as_written(Deque<u64>)  // A scratch file has no name, so its writer's will do.
+
 pub type RowFile<T> {
   file: io.File,
-  has_name: Bool = true,  // Nothing can be copied over a file that has none.
+  checksums: Checksums = :to_be_checked,
   pub readonly extent: Extent,
   pub readonly added: ProofOnly<List<T>> = proof_only([]),  // What its Writer put at its end.
 }
@@ -37,30 +44,33 @@ pub fn RowFile.each<T: Bytes<Anywhere> + Owned, E>(self, visit: fn(take T) fails
 }
 
 // Fails if the file is damaged. It decodes no rows, so it's much quicker than `each`.
-pub fn RowFile.verify(self) { _ = @checksums() }
+pub fn RowFile.verify(self) { _ = check_whole(@file, @extent) }
 
-// Returns each block's checksum. A block of some other file has a sound one too, so none can be
-// trusted until the last has been seen to be the extent's.
-fn RowFile.checksums(self) -> List<u64> {
-  var reader = Reader<T> { file: @file, extent: @extent }, found = List<u64>()
-  while reader.done.bytes < @extent.bytes {
-    reader.read_block()
-    found.push(reader.done.checksum)
+// Returns each block's checksum. None can be trusted until the last is seen to be the extent's.
+fn check_whole(file: io.File, extent: Extent) -> Deque<u64> {
+  var done = Extent {}, found = Deque<u64>()
+  while done.bytes < extent.bytes {
+    _ = read_block(file, extent, edit done)
+    found.push_back(done.checksum)
   }
 
-  if reader.done.checksum != @extent.checksum { fail Damaged { file_name: @file.name } }
+  if done.checksum != extent.checksum { fail Damaged { file_name: file.name } }
   found
 }
 
 pub fn RowFile.reader(self) -> Reader<T> {
-  expected = if @has_name { some(@checksums().reversed()) } else { none }
+  expected = match @checksums {
+    :to_be_checked => check_whole(@file, @extent)
+    :as_written(written) => written
+  }
+
   Reader<T> { file: @file, extent: @extent, expected }
 }
 
 pub type Reader<T> {
   file: read io.File,
   pub readonly extent: Extent,
-  expected: List<u64>? = none,  // The checksums that are still to come, with the next one last.
+  expected: Deque<u64>,  // The checksums of the blocks that are still to come.
   done: Extent = Extent {},
   block: List<u8> = [],
   at: Int = 0,
@@ -69,7 +79,9 @@ pub type Reader<T> {
 pub fn Reader.next<T: Bytes<Anywhere> + Owned>(edit self) -> T? {
   if @at == @block.size {
     if @done == @extent { return none }
-    @read_block()
+    block = read_block(@file, @extent, edit @done)
+    if @expected.pop_front() != @done.checksum { fail Damaged { file_name: @file.name } }
+    (@block, @at) = (block, 0)
   }
 
   row = bytes.try_decode_at<T>(@block, edit @at) else fail Damaged { file_name: @file.name }
@@ -77,25 +89,25 @@ pub fn Reader.next<T: Bytes<Anywhere> + Owned>(edit self) -> T? {
   row
 }
 
-fn Reader.read_block(edit self) {
-  damaged = Damaged { file_name: @file.name }
-  header = @file.read_exact(@done.bytes, header_bytes) else fail damaged
+// Returns the encoded rows of the block after `done`, and moves its bytes and checksum past them.
+fn read_block(file: io.File, extent: Extent, edit done: Extent) -> List<u8> {
+  damaged = Damaged { file_name: file.name }
+  header = file.read_exact(done.bytes, header_bytes) else fail damaged
   size = Size.of(header.load_le64(0)) else fail damaged
-  if not (0 < size <= @extent.bytes - @done.bytes - header_bytes) { fail damaged }
+  if not (0 < size <= extent.bytes - done.bytes - header_bytes) { fail damaged }
 
-  block = @file.read_exact(@done.bytes + header_bytes, size) else fail damaged
-  checksum = crc.crc64(@done.checksum, block)
+  block = file.read_exact(done.bytes + header_bytes, size) else fail damaged
+  checksum = crc.crc64(done.checksum, block)
   if checksum != header.load_le64(8) { fail damaged }
-  if edit @expected is some(rest) and rest.pop() != checksum { fail damaged }
 
-  (@block, @at) = (block, 0)
-  @done.bytes += header_bytes + size
-  @done.checksum = checksum
+  done.bytes += header_bytes + size
+  done.checksum = checksum
+  block
 }
 
 pub type Writer<T> {
   file: io.File,
-  has_name: Bool = true,
+  checksums: Checksums = :to_be_checked,
   start: Size = 0,
   pub readonly extent: Extent,
   block: List<u8> = [],
@@ -136,7 +148,7 @@ pub fn scratch<T>(folder: io.Folder) -> Writer<T> {
   name = "tmp-{List.filled_by(4, _ => "{Random.below(1 << 32)}").join("-")}"
   file = folder.create_new(name, replacing: none, mode: 0o600)
   folder.remove(name, durable: false)
-  Writer<T> { file, has_name: false, extent: Extent {} }
+  Writer<T> { file, checksums: :as_written(Deque()), extent: Extent {} }
 }
 
 // It's what `scratch` leaves if it's killed while its file has a name.
@@ -165,7 +177,7 @@ pub fn Writer.finish(take self) -> RowFile<T> {
   }
 
   if not @block.is_empty() { @write_block() }
-  RowFile<T> { file: take @file, has_name: @has_name, extent: @extent, added: @added }
+  RowFile<T> { file: take @file, checksums: take @checksums, extent: @extent, added: @added }
 }
 
 // Gives back the space that this writer has used.
@@ -177,5 +189,6 @@ fn Writer.write_block(edit self) {
   @file.write_at(@extent.bytes, framed)
   @extent.bytes += framed.size
   @extent.checksum = checksum
+  if edit @checksums is :as_written(written) { written.push_back(checksum) }
   @block.clear()
 }

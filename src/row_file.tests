@@ -98,3 +98,15 @@ test "a scratch file is still made if clean takes it for a leftover" {
   var reader = rows.reader()
   expect reader.next() == "ab"
 }
+
+test "a scratch file reads back across blocks, as often as it's read" {
+  rows = List.filled_by(9, i => "{i}".repeat(i * 10_000))
+  var writer = scratch<Text>(here())
+  for row in rows { writer.add(row) }
+  file = writer.finish()
+  for _ in 0..2 {
+    var found = List<Text>()
+    file.each(row => found.push(row))
+    expect found == rows
+  }
+}
