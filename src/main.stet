@@ -148,7 +148,7 @@ fn clean(database: io.Folder) {
     io.Folder.lock,
     io.Folder.sync,
     io.Folder.remove,
-    row_file.trim,
+    row_file.open_and_cut,
   ]
 
   _ = store.tables(database)  // Nothing is removed from a folder that isn't a database.

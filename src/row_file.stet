@@ -43,8 +43,11 @@ pub fn RowFile.each<T: Bytes<Anywhere> + Owned, E>(self, visit: fn(take T) fails
   while reader.next() is some(row) { visit(row) }
 }
 
-// Fails if the file is damaged. It decodes no rows, so it's much quicker than `each`.
-pub fn RowFile.verify(self) { _ = check_whole(@file, @extent) }
+// Fails if the file is damaged or missing. It decodes no rows, so it's much quicker than `each`.
+pub fn verify(folder: io.Folder, name: Str, extent: Extent) {
+  if not folder.exists(name) { fail Damaged { file_name: folder.name_of(name) } }
+  _ = check_whole(folder.open(name), extent)
+}
 
 // Returns each block's checksum. None can be trusted until the last is seen to be the extent's.
 fn check_whole(file: io.File, extent: Extent) -> Deque<u64> {
@@ -114,20 +117,31 @@ pub type Writer<T> {
   pub readonly added: ProofOnly<List<T>> = proof_only([]),
 }
 
-// Continues a file from the end of its extent. With an empty extent, this starts a new file.
+// Starts a file, in place of any that has this name.
+pub fn start<T>(folder: io.Folder, name: Str) -> Writer<T> {
+  claim if succeeds { result.extent == Extent {} and result.added.size == 0 }
+
+  extend<T>(folder, name, Extent {})
+}
+
+// Continues a file from the end of its extent. One that's shared is copied first, which needs room.
+// It doesn't `verify` the rows that are there, since a query extends the same file in every pass.
 pub fn extend<T>(folder: io.Folder, name: Str, extent: Extent) -> Writer<T> {
   claim if succeeds { result.extent == extent and result.added.size == 0 }
 
-  if is_shared(folder, name) {
-    original = folder.open(name)
-    folder.save_with(name, fill: add => original.read_with(max_bytes: extent.bytes, f: add))
-  }
-
+  if is_shared(folder, name) { replace_with_copy(folder, name, extent) }
   Writer<T> { file: open_and_cut(folder, name, extent), start: extent.bytes, extent }
+}
+
+// The other folder keeps the original, and this one gets a file of its own with just its extent.
+fn replace_with_copy(folder: io.Folder, name: Str, extent: Extent) {
+  original = folder.open(name)
+  folder.save_with(name, fill: add => original.read_with(max_bytes: extent.bytes, f: add))
 }
 
 // Frees what's past the extent, unless the file is shared. Unlike `extend`, it needs no space.
 pub fn trim(folder: io.Folder, name: Str, extent: Extent) {
+  verify(folder, name, extent)  // What's cut from a damaged file may be all that could be rescued.
   if not is_shared(folder, name) { _ = open_and_cut(folder, name, extent) }
 }
 

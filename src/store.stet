@@ -91,7 +91,7 @@ pub fn create_table(path: Path, name: Str, columns: [Column]) {
     }
 
     file_number = catalog.take_file_number()
-    rows = start(folder, file_number).finish()
+    rows = row_file.start<Row>(folder, file_name(file_number)).finish()
     rows.sync()
     catalog.tables.push(Table { name, columns, file_number, extent: rows.extent })
   })
@@ -119,7 +119,12 @@ pub fn load<E>(
     }
 
     edit target = catalog.tables[position]
-    var writer = if replaces { start(folder, target.file_number) } else { reopen(folder, target) }
+    var writer = if replaces {
+      row_file.start<Row>(folder, file_name(target.file_number))
+    } else {
+      reopen(folder, target)
+    }
+
     fill(target.columns, edit writer) catch e {
       writer.abandon()
       fail e
@@ -131,27 +136,12 @@ pub fn load<E>(
   })
 }
 
-fn start(folder: io.Folder, file_number: Int) -> Writer<Row> {
-  row_file.extend<Row>(folder, file_name(file_number), Extent {})
-}
-
 fn reopen(folder: io.Folder, stored: Table) -> Writer<Row> {
-  verify(folder, stored)
-  row_file.extend<Row>(folder, file_name(stored.file_number), stored.extent)
-}
-
-// Cuts off what unfinished loads have left after a table's rows.
-fn trim(folder: io.Folder, stored: Table) {
-  verify(folder, stored)
-  row_file.trim(folder, file_name(stored.file_number), stored.extent)
-}
-
-// A damaged file has to be left as it is, since what's cut may be all that could be rescued, and
-// what's added could never be read.
-fn verify(folder: io.Folder, stored: Table) {
   name = file_name(stored.file_number)
-  if not folder.exists(name) { fail Damaged { file_name: folder.name_of(name) } }
-  row_file.open<Row>(folder, name, stored.extent).verify()
+
+  // What's added to a damaged file could never be read.
+  row_file.verify(folder, name, stored.extent)
+  row_file.extend<Row>(folder, name, stored.extent)
 }
 
 // The rows that have been written, and the name of their file, would survive a power cut.
@@ -171,7 +161,9 @@ pub fn tidy(folder: io.Folder) {
 
   var damage = List<Damaged>()
   for each in catalog.tables {
-    trim(folder, each) catch Damaged(e) { damage.push(e) }
+    row_file.trim(folder, file_name(each.file_number), each.extent) catch Damaged(e) {
+      damage.push(e)
+    }
   }
 
   if damage.first() is some(first) { fail first }

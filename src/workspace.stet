@@ -133,8 +133,12 @@ pub fn Workspace.output_after(self, latest: Checkpoint?) -> Output {
   }
 
   Output {
-    settled: row_file.extend<Choice>(@folder, "settled", latest?.settled else Extent {}),
-    spill: row_file.extend<Choice>(@folder, spill_name((latest?.passes else 0) + 1), Extent {}),
+    settled: if latest is some(saved) {
+      row_file.extend<Choice>(@folder, "settled", saved.settled)
+    } else {
+      row_file.start<Choice>(@folder, "settled")
+    },
+    spill: row_file.start<Choice>(@folder, spill_name((latest?.passes else 0) + 1)),
   }
 }
 
