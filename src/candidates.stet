@@ -12,7 +12,7 @@ import ./sorter
 pub fn for_each<E>(search: Search, visit: fn(take Choice) fails E) {
   claim before sorted_halves(_, screen) { screen.plan == search.plan }
 
-  if search.files.size == 1 {
+  if not search.plan.is_join() {
     return each_let_in(search, Screen.new(search.plan, :left), visit)
   }
 

@@ -3,6 +3,7 @@ import ./candidates
 import ./choice { Choice, keeps_the_answer }
 import ./definition { hides_no_unknown }
 import ./join
+import ./plan { Plan }
 import ./ranking { Sampler }
 import ./row_file { RowFile, Writer }
 import ./screen { costs_on, is_let_in_together }
@@ -103,60 +104,8 @@ fn through_sieve(search: Search, method: Method, input: Input, edit output: Outp
 }
 
 fn each_row<E>(search: Search, input: Input, visit: fn(take Choice) fails E) {
-  // A choice that a condition rules out never gets into a pass. In a join, each half was screened
-  // by its own table's conditions before it was sorted.
-  claim before enter_candidate(row, _) {
-    if search.files.size == 1 {
-      is_let_in(row, search.plan.conditions, search.plan.with_maybes)
-    } else {
-      is_let_in_together(row, search.plan, search.plan.with_maybes)
-    }
-  }
-
-  // It's marked as a maybe just when it fails a condition.
-  claim before enter_candidate(row, _) {
-    if search.files.size == 1 {
-      row.is_maybe == not meets_all(row, search.plan.conditions)
-    } else {
-      last join.combine returned pair
-        and row.is_maybe
-          == (pair.is_maybe or not is_let_in_together(row, search.plan, with_maybes: false))
-    }
-  }
-
-  // It's judged on the query's own measures. In a join, each half got its costs before the sort.
-  claim before enter_candidate(row, _) {
-    if search.files.size == 1 { row.costs == costs_on(row, search.plan, :left) }
-  }
-
-  claim before enter_candidate(row, _) {
-    if search.files.size != 1 {
-      last join.combine returned pair
-        and row.costs == pair.costs + costs_on(row, search.plan, :both)
-    }
-  }
-
-  // Nothing that's worked out from an unknown passes for known. A half's own values were seen to
-  // before the sort.
-  claim before enter_candidate(row, _) {
-    hides_no_unknown(
-      row,
-      search.plan.definitions,
-      if search.files.size == 1 { :left } else { :both },
-    )
-  }
-
-  // On one table, every row that the screen admits gets in.
-  claim if succeeds and search.files.size == 1 {
-    after screen.Screen.fit(_, row) returned fit {
-      fit is :ruled_out or any enter_candidate(entered, _) returned _ {
-        entered.origin == row.origin and entered.cells == row.cells
-      }
-    }
-  }
-
   match input {
-    :tables => candidates.for_each(search, row => enter_candidate(row, visit))
+    :tables => each_candidate(search, visit)
     :left_over(carried, spilled) => {
       // The carried rows go first, since they haven't yet had their chance to beat the others.
       for row in carried { visit(row) }
@@ -164,15 +113,6 @@ fn each_row<E>(search: Search, input: Input, visit: fn(take Choice) fails E) {
     }
   }
 }
-
-// These are all the candidates that have been found, and no others.
-spec fn are_the_candidates(rows: [Choice]) -> Bool {
-  rows.size == enter_candidate.calls.size
-    and every enter_candidate(row, _) returned _ { rows.has(row) }
-}
-
-// This only gives claims a call to name.
-fn enter_candidate<E>(take row: Choice, visit: fn(take Choice) fails E) { visit(row) }
 
 fn each_row_sorted<E>(
   search: Search,
@@ -196,4 +136,53 @@ fn presorted(search: Search, input: Input) -> Sorter<(Int, Choice)> {
   var sorting = sorter.new<(Int, Choice)>(search.database, search.settings.buffer)
   waiting.finish().each(row => sorting.add(ranking.sort_entry(row)))
   sorting
+}
+
+fn each_candidate<E>(search: Search, visit: fn(take Choice) fails E) {
+  claim before enter_candidate(row, _) {
+    if search.plan.is_join() {
+      is_screened_pair(row, search.plan)
+    } else {
+      is_screened_row(row, search.plan)
+    }
+  }
+
+  claim if succeeds and not search.plan.is_join() { every_row_let_in_has_entered() }
+
+  candidates.for_each(search, row => enter_candidate(row, visit))
+}
+
+// This only gives claims a call to name.
+fn enter_candidate<E>(take row: Choice, visit: fn(take Choice) fails E) { visit(row) }
+
+// No condition rules it out, and it's marked as a maybe just when it fails one. It's judged on the
+// query's own measures, and nothing that's worked out from an unknown passes for known.
+spec fn is_screened_row(row: Choice, plan: Plan) -> Bool {
+  is_let_in(row, plan.conditions, plan.with_maybes)
+    and row.is_maybe == not meets_all(row, plan.conditions)
+    and row.costs == costs_on(row, plan, :left)
+    and hides_no_unknown(row, plan.definitions, :left)
+}
+
+// The same goes for all that reads both tables. `sorted_halves` claims the rest of each half.
+spec fn is_screened_pair(row: Choice, plan: Plan) -> Bool {
+  is_let_in_together(row, plan, plan.with_maybes)
+    and last join.combine returned pair
+    and row.is_maybe == (pair.is_maybe or not is_let_in_together(row, plan, with_maybes: false))
+    and row.costs == pair.costs + costs_on(row, plan, :both)
+    and hides_no_unknown(row, plan.definitions, :both)
+}
+
+spec fn every_row_let_in_has_entered() -> Bool {
+  after screen.Screen.fit(_, row) returned fit {
+    fit is :ruled_out or any enter_candidate(entered, _) returned _ {
+      entered.origin == row.origin and entered.cells == row.cells
+    }
+  }
+}
+
+// These are all the candidates that have been found, and no others.
+spec fn are_the_candidates(rows: [Choice]) -> Bool {
+  rows.size == enter_candidate.calls.size
+    and every enter_candidate(row, _) returned _ { rows.has(row) }
 }

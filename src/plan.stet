@@ -21,6 +21,8 @@ pub data Plan {
     pair.0.side is :left and pair.1.side is :right and pair.0.kind == pair.1.kind
   }
 
+pub fn Plan.is_join(self) -> Bool { @tables.size == 2 }
+
 // What a name can refer to.
 data Scope { tables: [Table], definitions: [Definition] }
 

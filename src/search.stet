@@ -26,8 +26,9 @@ pub data Search {
   files: [RowFile<store.Row>],  // There's one for each of the plan's tables.
   settings: Settings,
 }
-  where files.size == 2
-    or (files.size == 1 and plan.conditions.all(condition => not condition.reads(:right)))
+  where files.size == plan.tables.size,
+    plan.is_join()
+      or (files.size == 1 and plan.conditions.all(condition => not condition.reads(:right)))
 
 pub fn with_open<E>(path: Path, text: Str, settings: Settings, use: fn(Search) fails E) {
   // Opening them one at a time could mix tables from before and after a change.

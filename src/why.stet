@@ -50,10 +50,10 @@ fn matching_choices(search: Search, about: Str) -> RowFile<Choice> {
   candidates.for_each(search.unpruned_with(conditions), row => unsorted.add(row))
   found = engine.in_table_order(search, unsorted.finish())
   if found.extent.rows == 0 {
-    hint = if search.plan.keys.is_empty() {
-      ""
-    } else {
+    hint = if search.plan.is_join() {
       " (a row with no partner in the join isn't a choice)"
+    } else {
+      ""
     }
 
     fail Refused { message: "no choice has {about}{hint}" }
@@ -179,6 +179,6 @@ fn margin(measure: Measure, winner: Choice, loser: Choice) -> Text? {
 // The row numbers tell apart choices whose selected columns are the same.
 fn describe(plan: Plan, row: Choice) -> Text {
   var places = "{plan.tables[0].name} {row.origin.0}"
-  if plan.tables.get(1) is some(right) { places.add(", {right.name} {row.origin.1}") }
+  if plan.is_join() { places.add(", {plan.tables[1].name} {row.origin.1}") }
   "{plan.selected.map(field => field.cell(row)).join(", ")} [{places}]"
 }
