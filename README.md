@@ -1,12 +1,17 @@
 # Harbors Nothing Else Beats
 
-`skyline` keeps tables in a folder, and finds the rows that nothing else beats. One row beats another
-if it's no worse on every measure that you choose, and better on at least one. It joins two tables,
-works out measures of your own, spills to disk what doesn't fit in a small window, checkpoints each
-pass, and can say what beat any choice that it left out.
+`skyline` helps a boater choose a guest harbor. You care about the fee, the distance, the depth and the
+shelter, but you have no formula that weighs one against another. So `skyline` lists the choices that
+nothing else beats, and you pick from that short list. One choice beats another if it's no worse on every
+measure that you name, and better on at least one. If a harbor that you like is missing, you can ask what beat it.
 
-## Try it
-Build it with `stet build -o tmp/skyline`. The example's figures are made up, so don't navigate by them.
+It's a command-line program. You load your harbors and their moorings from CSV files into a database,
+which is a folder, and then you ask questions of it.
+
+## Find a harbor
+Build the program with `stet build -o tmp/skyline`, and run these commands from the project's folder. They load
+eight harbors, and ask for the best moorings that are at least 2 m deep. The figures are made up, so don't
+navigate by them.
 
 ```sh
 tmp/skyline tmp/db create harbors id:number name:text fee:number distance:number
@@ -19,7 +24,6 @@ query='select name, kind
        where depth >= 2
        skyline of fee min, distance min, depth max, shelter max'
 tmp/skyline tmp/db query "$query"
-tmp/skyline tmp/db why "$query" "name = 'Grinda'"
 ```
 ```text
 name,kind
@@ -29,14 +33,22 @@ Finnhamn,jetty
 Möja,jetty
 Nämdö,jetty
 Rödlöga,anchor
+```
+Each line is a choice, which is a harbor with one of its moorings. Möja and Nämdö tie exactly, so both
+are kept. To see why Grinda's other moorings are missing, ask `why`.
+
+```sh
+tmp/skyline tmp/db why "$query" "name = 'Grinda'"
+```
+```text
 Grinda, jetty [harbors 2, moorings 2]: ruled out by depth >= 2
 Grinda, buoy [harbors 2, moorings 3]: unbeaten
 Grinda, rock [harbors 2, moorings 4]: beaten by Grinda, buoy [harbors 2, moorings 3] on depth 4 vs 2.5, shelter 3 vs 2
 ```
-Möja and Nämdö tie exactly, so both are kept. The numbers in brackets count each table's rows from 1.
+The numbers in brackets count each table's rows from 1.
 
 ## Commands
-Each follows the database's folder, as in `skyline DIR tables`.
+Each command follows the database's folder, as in `skyline DIR tables`.
 
 | Command | What it does |
 |-|-|
@@ -65,20 +77,6 @@ skyline of COLUMN min | max, ...
 A column is `fee` or `harbors.fee`. A condition compares columns, numbers or `'text'` with `=`, `!=`,
 `<`, `<=`, `>` or `>=`, and may compare one table with the other. Conditions apply before any row is
 compared. A blank cell is unknown: it's the worst on any measure, fails every condition, and joins nothing.
-
-These options of `query` and `why` never change the answer.
-
-| Option | Meaning |
-|-|-|
-| `--strategy auto` | The default. It makes window passes, and presorts once a pass leaves more than half of its rows and more than a window. `passes` and `presort` force one way. |
-| `--window 1000` | How many rows a pass compares each row with. The rest spill to disk. |
-| `--buffer 100000` | How many rows a sort or a join holds in memory. |
-| `--no-prune` | Doesn't prune before the join. |
-| `--max-passes N` | Pauses at a checkpoint after N passes. |
-| `-v` | Describes each step on standard error. |
-
-A query that was paused, killed or cut off by a power loss resumes from its last finished pass when
-you run the same text again, unless its tables have changed. One that had begun to print starts again.
 
 ## Choices that are worth a closer look
 End a query with `with maybes` to see what a blank would hide. Nobody knows Rödlöga's fee.
@@ -149,8 +147,26 @@ halves away from zero. A step is unknown, like a blank cell, if any of its input
 zero, a result whose size is 1e51 or more or is between 0 and 1e-50, and a distance with a latitude
 beyond ±90 or a longitude beyond ±180.
 
-Nothing is pruned before the join if a measure or a condition uses a formula that reads both tables,
-as `cost` does. On 500,000 harbors and 3,000,000 moorings, the query above took 8 s and 62 MB.
+A query can be slower if a measure or a condition uses a formula that reads both tables, as `cost` does, since
+nothing is then pruned before the join. On 500,000 harbors and 3,000,000 moorings, this one took 8 s and 62 MB.
+
+## Large tables
+Tables needn't fit in memory. A query goes over the rows in passes. Each pass compares them with a few that it
+holds in a window, and spills to disk those that it can't judge yet. Before a join, it prunes the rows that a
+better one can replace. These options of `query` and `why` tune that work, and never change the answer.
+
+| Option | Meaning |
+|-|-|
+| `--strategy auto` | The default. It makes window passes, and presorts once a pass leaves more than half of its rows and more than a window. `passes` and `presort` force one way. |
+| `--window 1000` | How many rows a pass compares each row with. The rest spill to disk. |
+| `--buffer 100000` | How many rows a sort or a join holds in memory. |
+| `--no-prune` | Doesn't prune before the join. |
+| `--max-passes N` | Pauses at a checkpoint after N passes. |
+| `-v` | Describes each step on standard error. |
+
+A query saves a checkpoint after each pass. One that was paused, killed or cut off by a power loss resumes
+from there when you run the same text again, unless its tables have changed. If it had begun to print, it
+starts again.
 
 ## Limits
 - **A large answer is slow.** Joining 500,000 harbors to 3,000,000 moorings on four measures took 6 s and
@@ -167,92 +183,79 @@ as `cost` does. On 500,000 harbors and 3,000,000 moorings, the query above took 
   to a database take turns. Save the rows to a file, and load that twice.
 
 ## What's proved, and what's tested
-The proofs cover the decisions that are made in memory, and the order of the steps. Every rule below
-also rests on these jobs, which are only tested:
-- Reading CSV and queries, looking up names, putting numbers in order, and printing. Reading a number is
-  proved never to crash.
-- Moving rows from one step to the next: that every stored row is looked at, that files and sorts lose
-  and change nothing, that sorts sort, and that the join pairs up all rows with equal keys.
+What's proved holds for every input. What's only tested has held for all the inputs that were tried.
 
-Below, a choice is *let in* if it meets every condition, or is a maybe in a query `with maybes`.
+The proofs cover the decisions that the program makes about your rows. Every promise below also relies on
+these jobs, which are only tested:
+- Reading your CSV files and your query, looking up its names, putting numbers in order, and printing.
+- Carrying rows from one step to the next. That means that every stored row is looked at, that a file gives back
+  what was written to it, that a sort sorts and loses nothing, and that the join pairs up all the rows that match.
 
-**The answer, and its ties.** A query works in passes. Each drops some rows as beaten, settles some as
-unbeaten, and leaves the rest for the next. Proved:
-- "Beats" is the rule at the top of this page, except that a maybe only beats maybes. Rows that tie never
-  beat each other.
-- A choice is judged on just the query's measures. Lower is better for `min`, higher is better for `max`,
-  and unknown is worst.
-- No pass loses an unbeaten row or a tie, settles a beaten row, or repeats one. So if each is given what
-  the last one left, together they settle exactly the answer.
-- There's no answer while rows are left to judge.
-- The window stays within its size, and a pass that leaves rows gets rid of at least a full window of them.
-- The order for presorting puts a winner before what it beats.
+Here a choice is *let in* if it meets all your conditions, or is a maybe in a query `with maybes`.
 
-Checked on every run: that a pass is given as many rows as the last one left, and that no presorted row
-beats one that its pass has already settled. Only tested: that the settled rows are the ones that get printed.
+**You get exactly the choices that nothing beats, with all their ties.** It's proved that no unbeaten choice is
+dropped, that no beaten one is kept and that none is repeated, whatever the strategy and the window, and that
+there's no answer until every choice has been judged. It's proved that a choice is judged on just your measures,
+that lower is better for `min` and higher for `max`, and that unknown is worst. It's only tested that the choices
+which were kept are the ones that get printed.
 
-**Conditions and pruning.** Proved:
-- A condition holds just when both sides are known and compare as it says.
-- Only choices that are let in are compared. On one table, each that's found goes into the first pass.
-- Two rows get the same join key just when the query joins them. A row that's left out of the join for a
-  blank couldn't have been in any choice that's let in.
-- A row is pruned only for a kept row that beats it and has the same join key. Wherever the pruned row
-  would have been let in with a partner, the kept one is let in with that partner, and beats it.
-- Nothing is pruned if a measure or a condition uses a formula of both tables. Telling which tables a
-  formula reads is only tested.
+**A mooring that fails your conditions never knocks out one that meets them.** It's proved that a condition holds
+just when both sides are known and compare as it says, and that only the choices that are let in are compared.
 
-**Maybes.** Proved:
-- A choice that fails a condition on known values is never let in. One that's let in is marked as a
-  maybe just when it fails a condition.
-- Maybes change nothing for a choice that meets every condition. A maybe is unbeaten just when nothing
-  that was let in is better.
-- The list that `check` and `why` print from has just the conditions that the choice fails, in order.
+**A join loses no good choice.** It's proved that two rows match just when the columns in `on` are equal and
+known. A row is only pruned for a better one with the same values in those columns, which is let in with every
+partner that the pruned row would have been. Nothing is pruned if a measure or a condition uses a formula of both
+tables. Telling which tables a formula reads is only tested.
 
-**Formulas.** Proved:
-- A formula that reads an unknown cell is unknown.
-- Working out a name changes no other value. Conditions and measures go by the value that it stores in
-  the row, so the rules above hold for names too.
-- Each of `+ - * /`, `round` and turning a value into text never crashes.
+**Maybes only add to your answer.** It's proved that they change nothing for a choice that meets your conditions,
+that a choice which fails a condition on known values is never let in, and that a maybe is kept just when nothing
+that was let in is better. The list behind `check` is proved to have just the conditions that the choice fails.
 
-Only tested: that a formula's value is right, including when a step makes it unknown, and that it's the
-value that gets printed. A name that reads no column, such as `draft = 1.8`, is only tested too, since
-conditions and later formulas use its value directly.
+**A value that's worked out from an unknown never passes for a known one.** That's proved, and so is that working
+out a name changes no other value, and that the promises above hold for names too. Reading a number, `+ - * /`,
+`round` and turning a value into text are proved never to crash. It's only tested that a formula's value is right,
+including when a step makes it unknown, and that it's the value that gets printed. A name that reads no column,
+such as `draft = 1.8`, is only tested too.
 
-**Checkpoints and tables.** Proved:
-- A query takes its tables from one version of the database. It only resumes from a checkpoint whose
-  tables have the same columns, files, sizes and checksums as those.
-- A new table or a load only takes effect once its rows have been synced to disk.
-- A command opens a folder for changes at most once. Apart from making that folder beforehand, it changes
-  no file by its path, which may have come to name another database.
+**A winner that `why` names is a row of the answer, and beats your choice.** It's proved that the winner is copied
+unchanged from the answer, by way of one file, and that it beats the choice on the measures that `why` found for
+that. No sort can break this, since a sort only says which of the answer's rows to copy. It's also proved that `why`
+says plain "unbeaten" only of a choice that meets your conditions and is in the answer. It's only tested that `why`
+finds all the choices that you asked about, with the right measures, that it names the first winner, and that the
+other verdicts and the margins are worded rightly.
 
-Only tested: that a change happens whole or not at all, that a query resumes rightly and from its own
-checkpoint, that a file which another folder shares is left alone, and that damage is noticed. A stored
-file is checked whole against its checksums before any of its rows is used, and again as it's read. A
-table is also checked before its file is added to or cut.
+**You never get an answer from old data.** It's proved that a query takes its tables from one version of the
+database, and only resumes from a checkpoint whose tables have the same columns, files, sizes and checksums. It's
+only tested that an interrupted query resumes from its own checkpoint, and gives the same answer.
 
-**Why.** Proved:
-- A winner that `why` picks beats the choice on the measures that `why` found for it. It was read from the
-  answer, or from a shorter list that's sorted out of the answer's rows.
-- It says plain "unbeaten" only of a choice that meets the conditions and is in the answer.
-- A right answer has either the choice or a winner, for any choice that's let in. That `why` found one
-  of them is checked on every run.
+**Your tables are safe from a crash, but that's mostly tested.** It's proved that a new table or a load only takes
+effect once its rows are on the disk. It's also proved that a command opens one folder for changes, and changes
+files only through that, so it can't stray into a database that takes the folder's place. It's only tested that a
+change happens whole or not at all, that a copy made with hard links is left alone, and that damage is noticed
+before any row is used, added to or cut off.
 
-Only tested: that the shorter list is just the first row of each tie, that `why` finds all the choices that
-you asked about, with the right measures, and every other verdict as it's printed: "ruled out by",
-"unbeaten, but check", and "beaten by" with its margins. So is how a condition's white space is shown.
+The program also checks itself on every run: that no row has gone missing between passes, that presorted rows
+never beat one that their pass has already kept, and that `why` has found a winner for each choice that was let
+in and left out. If one of those checks fails, that's a bug, and it stops with exit code 101.
 
-If one of the program's checks on itself fails, that's a bug, and it stops with exit code 101.
-
-**The tests** compare whole queries, under every strategy, and `why` with a plain model. They generate
+The tests compare whole queries, under every strategy, and `why` with a plain model. They generate
 the tables, join keys, formulas, measures and conditions, with and without maybes. Arithmetic is compared
 with exact big integers, and large answers with Python's. Storage is tried under simulated kills, power
 losses, failing disks, damaged files, switched folders, linked copies and concurrent commands. On many
-ties, `why` is timed against its query.
+ties, `why` is timed against its query. The examples on this page are run as they're shown.
 
 ## The code
-`query` parses and `plan` looks up names. `candidates` puts each table through a `screen`, which
-applies its conditions and gives each row a `key`, and then through the `pruner` and the `join`.
-A `definition` gives a row the cell for a name, from a `formula` whose steps are `arithmetic` or `great_circle`.
-`engine` runs each `pass`, through a `window`, or through a `sieve` in the order that `ranking` gives,
-and keeps checkpoints in a `workspace`. `store` has the tables, and `row_file` the format of rows on disk.
-`suitability` says what conditions and measures mean, for claims to use, and src/proofs has the longer arguments.
+- `query` parses a query, and `plan` looks up its names.
+- `field`, `condition` and `measure` judge a row. A `definition` gives it the cell for a name, from a `formula`
+  whose steps are `arithmetic` or `great_circle`. `choice` says what beats what.
+- `candidates` puts each table through a `screen`, which applies its conditions and gives each row a `key`,
+  and then through the `pruner` and the `join`.
+- `engine` runs each `pass`, through a `window`, or through a `sieve` in the order that `ranking` gives,
+  and keeps checkpoints in a `workspace`.
+- `why` looks for each choice in the answer with a `finder`, and for its winner among the `rivals`.
+- `store` has the tables, and `row_file` has the format of rows on disk.
+- `suitability` says what conditions and measures mean, for claims to use, and src/proofs has the longer arguments.
+
+A module's tests are beside it. Those that span modules are in `damage`, `isolation` and `maybes`, and what
+tests share is in `helpers`, `samples`, `grid` and the plain `model`. The scripts in test/ run the built program.
+To check a change, run `stet prove --thorough` and then `stet test --thorough --scripts`.
