@@ -40,9 +40,6 @@ inline fn may_beat(is_winner_maybe: Bool, is_loser_maybe: Bool) -> Bool {
 // All that has to be remembered of a choice to compare others with it.
 pub data Standing { costs: List<Int>, is_maybe: Bool }
 
-pub Standing is Ordered
-pub Standing is Bytes
-
 pub fn Choice.standing(self) -> Standing { Standing { costs: @costs, is_maybe: @is_maybe } }
 
 pub fn Standing.is_of(self, row: Choice) -> Bool {

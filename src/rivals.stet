@@ -29,14 +29,16 @@ pub fn first_of_each_tie(search: Search, answer: RowFile<Choice>) -> RowFile<Cho
 }
 
 fn origins_of_firsts(search: Search, answer: RowFile<Choice>) -> RowFile<(Int, Int)> {
-  var by_standing = sorter.new<(Standing, (Int, Int))>(search.database, search.settings.buffer)
-  answer.each(row => by_standing.add((row.standing(), row.origin)))
+  // Choices sort by their standing, and then in table order. Their cells would only slow that down.
+  var by_standing = sorter.new<Choice>(search.database, search.settings.buffer)
+  answer.each(row => by_standing.add(Choice { ..row, cells: ([], []) }))
 
   var origins = sorter.new<(Int, Int)>(search.database, search.settings.buffer)
   var previous: Standing? = none
-  by_standing.drain(((standing, origin)) => {
-    if previous != standing { origins.add(origin) }
-    previous = standing
+  by_standing.drain(row => {
+    if previous is some(standing) and standing.is_of(row) { return }
+    origins.add(row.origin)
+    previous = row.standing()
   })
 
   var sorted = row_file.scratch<(Int, Int)>(search.database)
