@@ -46,44 +46,89 @@ fn origins_of_firsts(search: Search, answer: RowFile<Choice>) -> RowFile<(Int, I
   sorted.finish()
 }
 
-// Returns the first rival that beats each of these standings. Choices that tie share one search.
-pub fn winners_over(losers: Set<Standing>, rivals: RowFile<Choice>) -> Map<Standing, Choice> {
-  claim if succeeds {
-    every loser, winner in result { is_winner(winner, loser, rivals) }
+// The first rival that beats each of some standings, so choices that tie share one search. A map
+// from one to the other would be slower, since each standing would go into a second hash table.
+pub type Winners { pub readonly losers: Set<Standing>, pub readonly found: List<Choice?> }
+  claim @found.size == @losers.size
+
+pub fn Winners.over(self, row: Choice) -> read Choice? {
+  from self
+  claim if result is some(winner) {
+    any at, found in @found { found == winner and @losers.key_at(at) == row.standing() }
   }
 
-  // No winner is overlooked.
-  claim if succeeds {
-    every loser in losers { result.has(loser) or has_met_no_winner(loser) }
-  }
-
-  var winners = Map<Standing, Choice>(), waiting = losers.keys(), reader = rivals.reader()
-  while not waiting.is_empty() and reader.next() is some(rival) {
-    invariant every loser, winner in winners { is_winner(winner, loser, rivals) }
-    invariant every loser in losers { winners.has(loser) or waiting.has(loser) }
-    invariant every loser in waiting { has_met_no_winner(loser) }
-
-    for loser in remove_beaten(edit waiting, rival) { winners[loser] = rival }
-  }
-
-  winners
+  if @found[try @losers.position(row.standing())] is some(winner) { winner } else { none }
 }
 
-fn remove_beaten(edit standings: List<Standing>, rival: Choice) -> List<Standing> {
-  claim every each in result { knocks_out(rival, each.as_choice()) }
-  claim every each in standings {
-    (old standings).has(each) and not knocks_out(rival, each.as_choice())
+pub fn find_winners(take losers: Set<Standing>, rivals: RowFile<Choice>) -> Winners {
+  claim if succeeds { result.losers == old losers }
+
+  // Each winner is a true one, and none is overlooked.
+  claim if succeeds {
+    every at, found in result.found {
+      loser = result.losers.key_at(at)
+      if found is some(winner) {
+        is_winner(winner, loser, rivals)
+      } else {
+        has_met_no_winner(loser)
+      }
+    }
   }
 
-  claim every each in old standings { result.has(each) or standings.has(each) }
+  var found = List<Choice?>.filled(losers.size, none), reader = rivals.reader()
+  var waiting = List.filled_by(losers.size, at => at)
+  while not waiting.is_empty() and reader.next() is some(rival) {
+    invariant found.size == losers.size and every at in waiting { 0 <= at < losers.size }
+    invariant every at, each in found {
+      if each is some(winner) {
+        is_winner(winner, losers.key_at(at), rivals)
+      } else {
+        waiting.has(at)
+      }
+    }
 
-  var beaten = List<Standing>()
-  for at in reverse 0..standings.size {
-    invariant at <= standings.size
-    invariant every i in at..standings.size { not knocks_out(rival, standings[i].as_choice()) }
-    invariant is_permutation(beaten + standings, old standings)
+    invariant every at in waiting { has_met_no_winner(losers.key_at(at)) }
 
-    if standings[at].loses_to(rival) { beaten.push(standings.swap_remove(at)) }
+    beaten = remove_beaten(edit waiting, losers, rival)
+    record(edit found, beaten, rival)
+  }
+
+  Winners { losers, found }
+}
+
+fn record(edit found: List<Choice?>, beaten: [Int], winner: Choice) {
+  claim found.size == (old found).size
+  claim every at, each in found {
+    if beaten.has(at) { each == winner } else { each == (old found)[at] }
+  }
+
+  for at in beaten { found[at] = winner }
+}
+
+// Returns the positions of the losers that this rival beats.
+fn remove_beaten(edit waiting: List<Int>, losers: Set<Standing>, rival: Choice) -> List<Int> {
+  proved require every at in waiting { 0 <= at < losers.size }
+
+  claim every at in result {
+    (old waiting).has(at) and knocks_out(rival, losers.key_at(at).as_choice())
+  }
+
+  claim every at in waiting {
+    (old waiting).has(at) and not knocks_out(rival, losers.key_at(at).as_choice())
+  }
+
+  claim every at in old waiting { result.has(at) or waiting.has(at) }
+
+  var beaten = List<Int>()
+  for i in reverse 0..waiting.size {
+    invariant i <= waiting.size
+    invariant every j in i..waiting.size {
+      not knocks_out(rival, losers.key_at(waiting[j]).as_choice())
+    }
+
+    invariant is_permutation(beaten + waiting, old waiting)
+
+    if losers.key_at(waiting[i]).loses_to(rival) { beaten.push(waiting.swap_remove(i)) }
   }
 
   beaten

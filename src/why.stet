@@ -11,7 +11,7 @@ import ./finder { Finder, was_read }
 import ./measure { Measure }
 import ./plan { Plan }
 import ./query
-import ./rivals { first_of_each_tie, winners_over }
+import ./rivals { Winners, find_winners, first_of_each_tie }
 import ./row_file { Reader, RowFile }
 import ./schema { Refused }
 import ./search { Search }
@@ -134,14 +134,14 @@ fn explain_batch<E>(plan: Plan, batch: [Inquiry], rivals: RowFile<Choice>, print
     if inquiry.outcome is :beaten { losers.put(inquiry.row.standing()) }
   }
 
-  winners = winners_over(losers, rivals)
+  winners = find_winners(losers, rivals)
   for inquiry in batch {
     line = "{describe(plan, inquiry.row)}: {verdict(plan, inquiry, winners)}"
     print(printf.replace_control_chars(line))
   }
 }
 
-fn verdict(plan: Plan, inquiry: Inquiry, winners: Map<Standing, Choice>) -> Text {
+fn verdict(plan: Plan, inquiry: Inquiry, winners: Winners) -> Text {
   proved require is_judged(inquiry, plan)
 
   claim (result == "unbeaten")
@@ -155,7 +155,7 @@ fn verdict(plan: Plan, inquiry: Inquiry, winners: Map<Standing, Choice>) -> Text
       "unbeaten, but check {failed_conditions(row, plan.conditions).join(" and ")}"
     :in_answer => "unbeaten"
     :beaten => {
-      winner = winners.get(row.standing())
+      winner = winners.over(row)
         else panic("a choice that's let in is in the answer, or is beaten by one that is")
       beaten_by(plan, winner, row)
     }
