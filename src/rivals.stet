@@ -121,7 +121,7 @@ fn remove_beaten(edit waiting: List<Int>, losers: Set<Standing>, rival: Choice) 
 
   var beaten = List<Int>()
   for i in reverse 0..waiting.size {
-    invariant i <= waiting.size
+    // It goes backward, so the item that fills a gap has already been looked at.
     invariant every j in i..waiting.size {
       not knocks_out(rival, losers.key_at(waiting[j]).as_choice())
     }
