@@ -197,7 +197,8 @@ Here a choice is *let in* if it meets all your conditions, or is a maybe in a qu
 dropped, that no beaten one is kept and that none is repeated, whatever the strategy and the window, and that
 there's no answer until every choice has been judged. It's proved that a choice is judged on just your measures,
 that lower is better for `min` and higher for `max`, and that unknown is worst. It's only tested that the choices
-which were kept are the ones that get printed.
+which were kept are the ones that get printed. As for the work, it's proved that the window stays within its size,
+and that each pass leaves fewer rows than it was given.
 
 **A mooring that fails your conditions never knocks out one that meets them.** It's proved that a condition holds
 just when both sides are known and compare as it says, and that only the choices that are let in are compared.
@@ -211,28 +212,29 @@ tables. Telling which tables a formula reads is only tested.
 that a choice which fails a condition on known values is never let in, and that a maybe is kept just when nothing
 that was let in is better. The list behind `check` is proved to have just the conditions that the choice fails.
 
-**A value that's worked out from an unknown never passes for a known one.** That's proved, and so is that working
+**A formula never hides a blank.** It's proved that a formula that reads an unknown cell is unknown, that working
 out a name changes no other value, and that the promises above hold for names too. Reading a number, `+ - * /`,
 `round` and turning a value into text are proved never to crash. It's only tested that a formula's value is right,
 including when a step makes it unknown, and that it's the value that gets printed. A name that reads no column,
 such as `draft = 1.8`, is only tested too.
 
 **A winner that `why` names is a row of the answer, and beats your choice.** It's proved that the winner is copied
-unchanged from the answer, by way of one file, and that it beats the choice on the measures that `why` found for
-that. No sort can break this, since a sort only says which of the answer's rows to copy. It's also proved that `why`
-says plain "unbeaten" only of a choice that meets your conditions and is in the answer. It's only tested that `why`
-finds all the choices that you asked about, with the right measures, that it names the first winner, and that the
-other verdicts and the margins are worded rightly.
+unchanged from the answer, and that it beats the choice on the measures that `why` found for that choice. The copy
+passes through a file, which is only tested. The sort that groups ties is only tested too, but it can't break this
+promise, since it just says which rows to copy. It's also proved that `why` says plain "unbeaten" only of a choice
+that meets your conditions and is in the answer. It's only tested that `why` finds all the choices that you asked
+about, with the right measures, that it names the first winner, and that the other verdicts and the margins are
+printed rightly.
 
 **You never get an answer from old data.** It's proved that a query takes its tables from one version of the
 database, and only resumes from a checkpoint whose tables have the same columns, files, sizes and checksums. It's
 only tested that an interrupted query resumes from its own checkpoint, and gives the same answer.
 
-**Your tables are safe from a crash, but that's mostly tested.** It's proved that a new table or a load only takes
-effect once its rows are on the disk. It's also proved that a command opens one folder for changes, and changes
-files only through that, so it can't stray into a database that takes the folder's place. It's only tested that a
-change happens whole or not at all, that a copy made with hard links is left alone, and that damage is noticed
-before any row is used, added to or cut off.
+**A crash doesn't harm your tables, and damage is noticed.** Most of this is only tested: that a change happens
+whole or not at all, that a copy made with hard links is left alone, and that a table is checked before any of its
+rows is used, added to or cut off. It's proved that a new table or a load only takes effect once its rows are on the
+disk. It's also proved that a command changes files only in the one folder that it opened, so it can't change a
+database that takes that folder's place.
 
 The program also checks itself on every run: that no row has gone missing between passes, that presorted rows
 never beat one that their pass has already kept, and that `why` has found a winner for each choice that was let

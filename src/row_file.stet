@@ -20,8 +20,7 @@ pub data Damaged { file_name: Text }
 // A block of some other file is sound too, so a reader has to know each block's checksum
 // beforehand.
 type Checksums =
-  // Anything may have been copied over a file with a name, so it's first checked whole.
-  | to_be_checked
+  | to_be_checked  // A file with a name may have been overwritten, so it's first checked whole.
   | as_written(Deque<u64>)  // A scratch file has no name, so its writer's will do.
 
 pub type RowFile<T> {
